@@ -1,0 +1,14 @@
+# Notes
+
+## Open questions about the spec
+- **Is a threshold crossed when it's reached, or only when it's passed?** Here, when it's reached: a step that's due at 600 hours fires at 600.0, and one that's due on a date fires on that date. That's the earlier reading, and so the safer one.
+- **What if a follow-up fails,** as when the work-order system is down? The spec says "only once", so the step counts as fired and its action isn't run again. The failure is returned, and stays on the step for a planner to act on.
+- **May a step be extended after its threshold was crossed?** No. Its action has fired, and the spec says that it's never due again.
+
+## Rules that must always hold
+1. Adding a flight never lowers the aircraft's hours or cycles, and the calendar never goes back.
+2. No step is missed: its action fires as soon as any one of its thresholds is reached, and not before.
+3. No step's action fires twice, and a step that has fired is never due again.
+4. A step is extended at most once.
+5. An extended threshold is never more than the original plus the directive's margin.
+6. A call that's refused changes nothing.
