@@ -3,6 +3,7 @@
 
 pub module
 
+import ./thresholds
 import ./totals
 
 pub type Hours = totals.Hours
@@ -10,3 +11,5 @@ pub type Cycles = totals.Cycles
 pub type Totals = totals.Totals
 pub type Flight = totals.Flight
 pub type OutOfRange = totals.OutOfRange
+pub type Thresholds = thresholds.Thresholds
+pub type CalendarTime = thresholds.CalendarTime
