@@ -1,0 +1,94 @@
+// One aircraft's totals and steps. A logbook is plain data: it decides which steps fire, and runs
+// nothing. The methods that change it are internal, so that an importer can't fire a step without
+// running its action.
+
+import ./step { Step }
+import ./thresholds { Thresholds }
+import ./totals { Flight, OutOfRange, Totals }
+
+pub type Logbook {
+  pub readonly tail: Text,
+  pub readonly totals: Totals,
+  // By id, in the order that they were deferred. A step stays here once it has fired, so that its
+  // id can't be deferred again.
+  pub readonly steps: Map<Text, Step>,
+}
+  // No step is left waiting once the aircraft has reached one of its thresholds.
+  claim every _, step in @steps { not step.is_due_at(@totals) }
+  claim every method {
+    @totals.is_at_least(old @totals)
+      and every id, step in old @steps { @steps.has(id) and @steps[id].continues(step) }
+  }
+
+pub type DeferRefusal = duplicate_id | no_threshold
+
+DeferRefusal is Shown {
+  fn text(self) -> Text {
+    match self {
+      :duplicate_id => "the aircraft already has a step with that id"
+      :no_threshold => "the step has no threshold, so it would never be due"
+    }
+  }
+}
+
+internal fn Logbook.new(tail: Str, totals: Totals) -> Logbook {
+  Logbook { tail, totals, steps: Map() }
+}
+
+// Adds a step, and returns whether it fired at once. Refusing a step that's already overdue would
+// leave it without its follow-up.
+internal fn Logbook.defer(edit self, id: Str, due: Thresholds) -> Bool fails DeferRefusal {
+  claim fails == ((old @steps).has(id) or due == Thresholds {})
+  claim if fails { identical(self, old self) }
+  claim if succeeds {
+    result == not due.is_ahead_of(@totals)
+      and @steps.has(id)
+      and @steps[id].thresholds == due
+      and @steps[id].has_fired() == result
+  }
+
+  claim @changed_only(id, old self)
+
+  if @steps.has(id) { fail :duplicate_id }
+  if due.is_empty() { fail :no_threshold }
+  var step = Step.new(due)
+  has_fired = step.fire_if_due(@totals)
+  @steps[id] = step
+  has_fired
+}
+
+// Adds a flight, and returns the ids of the steps that it fired.
+internal fn Logbook.add_flight(edit self, flight: Flight) -> List<Text> fails OutOfRange {
+  claim fails == not (old @totals).has_room_for(flight)
+  claim if fails { identical(self, old self) }
+  claim if succeeds { @totals.is_sum(old @totals, flight) }
+  claim every id: Text { @steps.has(id) == (old @steps).has(id) }
+  claim every id, step in old @steps { @steps[id].follows(step, @totals) }
+  claim if succeeds {
+    every id: Text {
+      result.count(each => each == id) == if (old self).would_fire(id, @totals) { 1 } else { 0 }
+    }
+  }
+
+  @totals = @totals.plus(flight)
+  var fired = List<Text>()
+  for id, edit step in @steps {
+    invariant every other: Text {
+      fired.count(each => each == other)
+        == if not _rest.has(other) and (old self).would_fire(other, @totals) { 1 } else { 0 }
+    }
+
+    if step.fire_if_due(@totals) { fired.push(id) }
+  }
+
+  fired
+}
+
+internal spec fn Logbook.changed_only(self, id: Str, before: Logbook) -> Bool {
+  @totals == before.totals
+    and every other: Text { other == id or @steps.get(other) == before.steps.get(other) }
+}
+
+internal spec fn Logbook.would_fire(self, id: Str, totals: Totals) -> Bool {
+  @steps.get(id) is some(step) and step.is_due_at(totals)
+}

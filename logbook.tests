@@ -1,0 +1,48 @@
+import ./helpers { date }
+import ./totals { Cycles, Hours }
+
+fn new_logbook() -> Logbook {
+  Logbook.new("N101", Totals { hours: 0, cycles: 0, day: date("2027-01-07") })
+}
+
+fn flight(hours: Hours, cycles: Cycles, day: Str = "2027-01-08") -> Flight {
+  Flight { hours, cycles, day: date(day) }
+}
+
+test "a step fires at its first threshold, and not again at the others" {
+  var logbook = new_logbook()
+  expect not logbook.defer("a", Thresholds { hours: 600, cycles: 400, day: date("2028-01-07") })
+  expect logbook.add_flight(flight(500, 399)).is_empty()
+  expect logbook.add_flight(flight(1, 1)) == ["a"]
+  fired_at = logbook.totals
+  expect logbook.add_flight(flight(200, 1, "2029-01-01")).is_empty()
+  expect logbook.steps["a"].fired_at == fired_at
+}
+
+test "steps that one flight crosses fire in the order that they were deferred" {
+  var logbook = new_logbook()
+  _ = logbook.defer("c", Thresholds { hours: 5 })
+  _ = logbook.defer("b", Thresholds { hours: 50 })
+  _ = logbook.defer("a", Thresholds { hours: 1, cycles: 1 })
+  expect logbook.add_flight(flight(5, 1)) == ["c", "a"]
+}
+
+test "a step that's already overdue fires at once" {
+  var logbook = new_logbook()
+  expect logbook.defer("a", Thresholds { day: date("2026-06-01") })
+  expect logbook.add_flight(flight(1, 1)).is_empty()
+}
+
+test "an id can't be used twice, even after its step has fired" {
+  var logbook = new_logbook()
+  _ = logbook.defer("a", Thresholds { hours: 1 })
+  expect logbook.defer("a", Thresholds { hours: 9 }) fails :duplicate_id
+  expect logbook.add_flight(flight(1, 1)) == ["a"]
+  expect logbook.defer("a", Thresholds { hours: 9 }) fails :duplicate_id
+}
+
+test "a step needs a threshold" {
+  var logbook = new_logbook()
+  expect logbook.defer("a", Thresholds {}) fails :no_threshold
+  expect logbook.steps.is_empty()
+}
