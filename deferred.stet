@@ -1,15 +1,87 @@
 // Stores the follow-up actions of an aircraft's deferred directive steps, and runs each one once,
-// when the aircraft first reaches the step's hours, cycles or date.
+// when the aircraft first reaches the step's hours, cycles or date. Start from Tracker.
 
 pub module
 
+import time { Date }
+import ./logbook
+import ./step
 import ./thresholds
 import ./totals
+
+pub type Logbook = logbook.Logbook
+pub type DeferRefusal = logbook.DeferRefusal
+pub type Step = step.Step
+
+pub type Thresholds = thresholds.Thresholds
+pub type CalendarTime = thresholds.CalendarTime
 
 pub type Hours = totals.Hours
 pub type Cycles = totals.Cycles
 pub type Totals = totals.Totals
 pub type Flight = totals.Flight
 pub type OutOfRange = totals.OutOfRange
-pub type Thresholds = thresholds.Thresholds
-pub type CalendarTime = thresholds.CalendarTime
+
+// An action runs at most once. It may use ports and wait, and says that it didn't work by failing.
+pub type FollowUp = later fn(Crossing) fails ActionFailed
+
+// What an action is told. An aircraft has one step with each id, so `tail` and `step` together can
+// serve another system as an idempotency key.
+pub data Crossing { tail: Text, step: Text, thresholds: Thresholds, totals: Totals }
+
+pub data ActionFailed { reason: Text }
+
+ActionFailed is Shown {
+  fn text(self) -> Text { "the follow-up failed: {@reason}" }
+}
+
+// One aircraft's steps and their actions. It holds later functions, so it lives inside a scope such
+// as `runs.keeping`. It's unique because a copy would run each action a second time.
+pub unique type Tracker { pub readonly logbook: Logbook, follow_ups: Map<Text, FollowUp> }
+
+// A step that a call fired, and how its action ended.
+pub data Firing { step: Text, outcome: Outcome }
+pub type Outcome = done | failed(reason: Text)
+
+pub fn Tracker.new(tail: Str, totals: Totals) -> Tracker {
+  Tracker { logbook: Logbook.new(tail, totals), follow_ups: Map() }
+}
+
+// Stores a step with its action. If the aircraft has already reached one of the thresholds, the
+// action runs now, and the result says how it ended.
+pub fn Tracker.defer(edit self, id: Str, due: Thresholds, take follow_up: FollowUp) -> Firing?
+    fails DeferRefusal uses tasks {
+  if @logbook.defer(id, due) { return run_action(id, follow_up, edit @logbook) }
+  @follow_ups[id] = follow_up
+  none
+}
+
+// Adds a flight, and runs the action of each step that it makes due. An action that fails doesn't
+// hold up the others, and doesn't fail this call, since a caller who tried again would count the
+// flight twice.
+pub fn Tracker.add_flight(edit self, flight: Flight) -> List<Firing> fails OutOfRange uses tasks {
+  var firings = List<Firing>()
+  for id in @logbook.add_flight(flight) {
+    follow_up = @follow_ups.swap_remove(id) else panic("each waiting step has an action")
+    firings.push(run_action(id, follow_up, edit @logbook))
+  }
+
+  firings
+}
+
+// Moves the calendar on a day with no flight, so that a parked aircraft's steps fire too.
+pub fn Tracker.advance_to(edit self, day: Date) -> List<Firing> uses tasks {
+  @add_flight(Flight { hours: 0, cycles: 0, day }) catch _ {
+    panic("adding nothing can't overflow")
+  }
+}
+
+fn run_action(id: Str, follow_up: FollowUp, edit logbook: Logbook) -> Firing {
+  thresholds = logbook.steps[id].thresholds
+  follow_up(Crossing { tail: logbook.tail, step: id, thresholds, totals: logbook.totals }) catch e {
+    logbook.note_failure(id, e.reason)
+    return Firing { step: id, outcome: :failed(e.reason) }
+  }
+
+  Firing { step: id, outcome: :done }
+}

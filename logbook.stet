@@ -84,6 +84,18 @@ internal fn Logbook.add_flight(edit self, flight: Flight) -> List<Text> fails Ou
   fired
 }
 
+internal fn Logbook.note_failure(edit self, id: Str, reason: Str) {
+  require @steps.get(id) is some(step) and step.has_fired()
+  claim @changed_only(id, old self)
+
+  @steps[id].note_failure(reason)
+}
+
+// Returns the ids of the steps whose actions failed, which someone has to follow up by hand.
+pub fn Logbook.failed_steps(self) -> List<Text> {
+  @steps.filter_map((id, step) => if step.failure is none { none } else { id })
+}
+
 internal spec fn Logbook.changed_only(self, id: Str, before: Logbook) -> Bool {
   @totals == before.totals
     and every other: Text { other == id or @steps.get(other) == before.steps.get(other) }

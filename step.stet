@@ -7,7 +7,10 @@ pub type Step {
   pub readonly thresholds: Thresholds,
   // The aircraft's totals when the step fired, or none while it's waiting.
   pub readonly fired_at: Totals? = none,
+  // Why the step's action failed, if it did.
+  pub readonly failure: Text? = none,
 }
+  claim if @failure is not none { @fired_at is not none }
   claim if @fired_at is some(totals) { not @thresholds.is_ahead_of(totals) }
 
 internal fn Step.new(thresholds: Thresholds) -> Step { Step { thresholds } }
@@ -24,6 +27,12 @@ internal fn Step.fire_if_due(edit self, totals: Totals) -> Bool {
   true
 }
 
+internal fn Step.note_failure(edit self, reason: Str) {
+  require @has_fired()
+
+  @failure = reason
+}
+
 internal spec fn Step.is_due_at(self, totals: Totals) -> Bool {
   @fired_at is none and not @thresholds.is_ahead_of(totals)
 }
@@ -31,6 +40,7 @@ internal spec fn Step.is_due_at(self, totals: Totals) -> Bool {
 // Whether this is what `before` becomes when the aircraft reaches `totals`.
 internal spec fn Step.follows(self, before: Step, totals: Totals) -> Bool {
   @thresholds == before.thresholds
+    and @failure == before.failure
     and @fired_at == if before.is_due_at(totals) { some(totals) } else { before.fired_at }
 }
 

@@ -1,0 +1,109 @@
+import deferred { ActionFailed, Crossing, Firing, Flight, Thresholds, Totals, Tracker }
+import runs
+import ../helpers { date }
+
+port Pager {
+  page(crossing: Crossing)
+}
+
+type SilentPager {}
+
+SilentPager is Pager {
+  fn page(self, _crossing: Crossing) {}
+}
+
+with Pager = SilentPager {}
+
+fn page(crossing: Crossing) { Pager.page(crossing) }
+fn paged() -> List<Text> { Pager.page.calls.map(call => call.args.crossing.step) }
+
+fn new_tracker() -> Tracker {
+  Tracker.new("N101", Totals { hours: 0, cycles: 0, day: date("2027-01-07") })
+}
+
+fn done(step: Str) -> Firing { Firing { step, outcome: :done } }
+
+test "an action runs at the first crossing, and never again" {
+  runs.keeping(() => {
+    var tracker = new_tracker()
+    due = Thresholds { hours: 600, cycles: 400, day: date("2028-01-07") }
+    expect tracker.defer("inspect", due, page) is none
+
+    day = date("2027-06-01")
+    expect tracker.add_flight(Flight { hours: 599.9, cycles: 399, day }).is_empty()
+    expect paged().is_empty()
+    expect tracker.add_flight(Flight { hours: 0.1, cycles: 0, day }) == [done("inspect")]
+    expect tracker.add_flight(Flight { hours: 5, cycles: 5, day }).is_empty()
+    expect tracker.advance_to(date("2030-01-01")).is_empty()
+
+    totals = Totals { hours: 600, cycles: 399, day }
+    expect Pager.page.calls.map(call => call.args.crossing)
+      == [Crossing { tail: "N101", step: "inspect", thresholds: due, totals }]
+  })
+}
+
+test "a parked aircraft's step fires on its date" {
+  runs.keeping(() => {
+    var tracker = new_tracker()
+    _ = tracker.defer("inspect", Thresholds { day: date("2027-02-01") }, page)
+    expect tracker.advance_to(date("2027-01-31")).is_empty()
+    expect tracker.advance_to(date("2027-02-01")) == [done("inspect")]
+    expect tracker.advance_to(date("2027-01-01")).is_empty()
+    expect tracker.logbook.totals == Totals { hours: 0, cycles: 0, day: date("2027-02-01") }
+  })
+}
+
+test "an overdue step's action runs as it's deferred" {
+  runs.keeping(() => {
+    var tracker = new_tracker()
+    expect tracker.defer("late", Thresholds { day: date("2027-01-07") }, page) == done("late")
+    expect tracker.advance_to(date("2027-01-08")).is_empty()
+    expect paged() == ["late"]
+  })
+}
+
+test "a refused step doesn't replace the stored action" {
+  runs.keeping(() => {
+    var tracker = new_tracker()
+    due = Thresholds { day: date("2027-02-01") }
+    _ = tracker.defer("inspect", due, page)
+    expect tracker.defer("inspect", due, _ => panic("the wrong action ran")) fails :duplicate_id
+    expect tracker.advance_to(date("2027-02-01")) == [done("inspect")]
+  })
+}
+
+test "a failed action is reported, isn't run again, and doesn't hold up the next" {
+  runs.keeping(() => {
+    var tracker = new_tracker()
+    due = Thresholds { day: date("2027-02-01") }
+    _ = tracker.defer("first", due, crossing => {
+      page(crossing)
+      fail ActionFailed { reason: "no hangar" }
+    })
+
+    _ = tracker.defer("second", due, page)
+    expect tracker.advance_to(date("2027-02-01"))
+      == [Firing { step: "first", outcome: :failed("no hangar") }, done("second")]
+    expect tracker.advance_to(date("2027-02-02")).is_empty()
+    expect paged() == ["first", "second"]
+    expect tracker.logbook.failed_steps() == ["first"]
+    expect tracker.logbook.steps["first"].failure == "no hangar"
+  })
+}
+
+test "a flight that's refused changes nothing and runs nothing" {
+  runs.keeping(() => {
+    var tracker = new_tracker()
+    day = date("2027-01-08")
+    _ = tracker.defer("inspect", Thresholds { hours: 10 }, page)
+    _ = tracker.add_flight(Flight { hours: 1, cycles: 1, day })
+    expect tracker.add_flight(Flight {
+      hours: 20,
+      cycles: Int.max_value(),
+      day,
+    }) fails deferred.OutOfRange {}
+
+    expect tracker.logbook.totals == Totals { hours: 1, cycles: 1, day }
+    expect paged().is_empty()
+  })
+}
