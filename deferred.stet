@@ -12,8 +12,10 @@ import ./totals
 pub type Logbook = logbook.Logbook
 pub type DeferRefusal = logbook.DeferRefusal
 pub type Step = step.Step
+pub type ExtendRefusal = step.ExtendRefusal
 
 pub type Thresholds = thresholds.Thresholds
+pub type Grace = thresholds.Grace
 pub type CalendarTime = thresholds.CalendarTime
 
 pub type Hours = totals.Hours
@@ -48,12 +50,23 @@ pub fn Tracker.new(tail: Str, totals: Totals) -> Tracker {
 }
 
 // Stores a step with its action. If the aircraft has already reached one of the thresholds, the
-// action runs now, and the result says how it ended.
-pub fn Tracker.defer(edit self, id: Str, due: Thresholds, take follow_up: FollowUp) -> Firing?
-    fails DeferRefusal uses tasks {
-  if @logbook.defer(id, due) { return run_action(id, follow_up, edit @logbook) }
+// action runs now, and the result says how it ended. `margin` is the most grace that the directive
+// allows, so a step without one can't be extended.
+pub fn Tracker.defer(
+  edit self,
+  id: Str,
+  due: Thresholds,
+  take follow_up: FollowUp,
+  margin: Grace = Grace {},
+) -> Firing? fails DeferRefusal uses tasks {
+  if @logbook.defer(id, due, margin) { return run_action(id, follow_up, edit @logbook) }
   @follow_ups[id] = follow_up
   none
+}
+
+// Grants a waiting step its one extension, which may move several of its thresholds.
+pub fn Tracker.extend(edit self, id: Str, grace: Grace) fails ExtendRefusal {
+  @logbook.extend(id, grace)
 }
 
 // Adds a flight, and runs the action of each step that it makes due. An action that fails doesn't

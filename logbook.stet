@@ -2,8 +2,8 @@
 // nothing. The methods that change it are internal, so that an importer can't fire a step without
 // running its action.
 
-import ./step { Step }
-import ./thresholds { Thresholds }
+import ./step { ExtendRefusal, Step }
+import ./thresholds { Grace, Thresholds }
 import ./totals { Flight, OutOfRange, Totals }
 
 pub type Logbook {
@@ -37,12 +37,15 @@ internal fn Logbook.new(tail: Str, totals: Totals) -> Logbook {
 
 // Adds a step, and returns whether it fired at once. Refusing a step that's already overdue would
 // leave it without its follow-up.
-internal fn Logbook.defer(edit self, id: Str, due: Thresholds) -> Bool fails DeferRefusal {
+internal fn Logbook.defer(edit self, id: Str, due: Thresholds, margin: Grace) -> Bool
+    fails DeferRefusal {
   claim fails == ((old @steps).has(id) or due == Thresholds {})
   claim if fails { identical(self, old self) }
   claim if succeeds {
     result == not due.is_ahead_of(@totals)
       and @steps.has(id)
+      and @steps[id].original == due
+      and @steps[id].margin == margin
       and @steps[id].thresholds == due
       and @steps[id].has_fired() == result
   }
@@ -51,10 +54,20 @@ internal fn Logbook.defer(edit self, id: Str, due: Thresholds) -> Bool fails Def
 
   if @steps.has(id) { fail :duplicate_id }
   if due.is_empty() { fail :no_threshold }
-  var step = Step.new(due)
+  var step = Step.new(due, margin)
   has_fired = step.fire_if_due(@totals)
   @steps[id] = step
   has_fired
+}
+
+internal fn Logbook.extend(edit self, id: Str, grace: Grace) fails ExtendRefusal {
+  claim succeeds == ((old @steps).get(id) is some(step) and step.may_extend_by(grace))
+  claim if fails { identical(self, old self) }
+  claim if succeeds { @steps[id].is_extension_of((old @steps)[id], grace) }
+  claim @changed_only(id, old self)
+
+  edit step = @steps.get(id) else fail :unknown_step
+  step.extend(grace)
 }
 
 // Adds a flight, and returns the ids of the steps that it fired.

@@ -1,21 +1,50 @@
 // One deferred step of a directive, without its action.
 
-import ./thresholds { Thresholds }
+import ./thresholds { Grace, Thresholds }
 import ./totals { Totals }
 
 pub type Step {
+  // What the directive says, and the most grace that it allows.
+  pub readonly original: Thresholds,
+  pub readonly margin: Grace,
+  // The thresholds in force. They differ from the original ones once the step has been extended.
   pub readonly thresholds: Thresholds,
   // The aircraft's totals when the step fired, or none while it's waiting.
   pub readonly fired_at: Totals? = none,
   // Why the step's action failed, if it did.
   pub readonly failure: Text? = none,
 }
-  claim if @failure is not none { @fired_at is not none }
+  claim @thresholds.is_within(@original, @margin)
   claim if @fired_at is some(totals) { not @thresholds.is_ahead_of(totals) }
+  claim if @failure is not none { @fired_at is not none }
 
-internal fn Step.new(thresholds: Thresholds) -> Step { Step { thresholds } }
+pub type ExtendRefusal =
+  | unknown_step
+  | already_fired
+  | already_extended
+  | beyond_margin
+  | moves_nothing
+  | out_of_range
+
+ExtendRefusal is Shown {
+  fn text(self) -> Text {
+    match self {
+      :unknown_step => "the aircraft has no step with that id"
+      :already_fired => "the step has already fired"
+      :already_extended => "the step has already had its one extension"
+      :beyond_margin => "the extension is more than the directive's margin"
+      :moves_nothing => "the extension moves none of the step's thresholds"
+      :out_of_range => "an extended threshold would be out of range"
+    }
+  }
+}
+
+internal fn Step.new(due: Thresholds, margin: Grace) -> Step {
+  Step { original: due, margin, thresholds: due }
+}
 
 pub fn Step.has_fired(self) -> Bool { @fired_at is not none }
+pub fn Step.is_extended(self) -> Bool { @thresholds != @original }
 
 // Marks the step as fired if it's due, and returns whether this call did so.
 internal fn Step.fire_if_due(edit self, totals: Totals) -> Bool {
@@ -25,6 +54,20 @@ internal fn Step.fire_if_due(edit self, totals: Totals) -> Bool {
   if @has_fired() or not @thresholds.is_crossed_by(totals) { return false }
   @fired_at = totals
   true
+}
+
+internal fn Step.extend(edit self, grace: Grace) fails ExtendRefusal {
+  claim succeeds == (old self).may_extend_by(grace)
+  claim if succeeds { @is_extension_of(old self, grace) } else { self == old self }
+
+  if @has_fired() { fail :already_fired }
+  if @is_extended() { fail :already_extended }
+  if not grace.is_within(@margin) { fail :beyond_margin }
+  moved = @original.moved_by(grace) else fail :out_of_range
+
+  // A planner who gave hours to a step that has only a date would think that it had been extended.
+  if moved == @original { fail :moves_nothing }
+  @thresholds = moved
 }
 
 internal fn Step.note_failure(edit self, reason: Str) {
@@ -39,14 +82,38 @@ internal spec fn Step.is_due_at(self, totals: Totals) -> Bool {
 
 // Whether this is what `before` becomes when the aircraft reaches `totals`.
 internal spec fn Step.follows(self, before: Step, totals: Totals) -> Bool {
-  @thresholds == before.thresholds
+  @has_same_terms(before)
+    and @thresholds == before.thresholds
     and @failure == before.failure
     and @fired_at == if before.is_due_at(totals) { some(totals) } else { before.fired_at }
 }
 
-// What no change to a logbook may undo: a step that has fired stays as it was.
+internal spec fn Step.may_extend_by(self, grace: Grace) -> Bool {
+  @fired_at is none
+    and @thresholds == @original
+    and grace.hours <= @margin.hours
+    and grace.cycles <= @margin.cycles
+    and grace.days <= @margin.days
+    and @original.has_room_for(grace)
+    and not @original.is_moved(@original, grace)
+}
+
+internal spec fn Step.is_extension_of(self, before: Step, grace: Grace) -> Bool {
+  @has_same_terms(before)
+    and @fired_at is none
+    and @thresholds != @original
+    and @thresholds.is_moved(@original, grace)
+}
+
+// What no change to a logbook may undo: the directive's terms, a firing and an extension.
 internal spec fn Step.continues(self, before: Step) -> Bool {
-  if before.has_fired() {
-    @fired_at == before.fired_at and @thresholds == before.thresholds
-  }
+  @has_same_terms(before)
+    and (if before.fired_at is not none { @fired_at == before.fired_at })
+    and (if before.fired_at is not none or before.thresholds != before.original {
+      @thresholds == before.thresholds
+    })
+}
+
+spec fn Step.has_same_terms(self, other: Step) -> Bool {
+  @original == other.original and @margin == other.margin
 }

@@ -6,6 +6,9 @@ import ./totals { Cycles, Hours, OutOfRange, Totals }
 // A step is due at whichever of these comes first. They're lifetime totals, and not intervals.
 pub data Thresholds { hours: Hours? = none, cycles: Cycles? = none, day: Date? = none }
 
+// An amount by which thresholds move: the most that a directive allows, or what a planner grants.
+pub data Grace { hours: Hours = 0, cycles: Cycles = 0, days: Size = 0 }
+
 pub type CalendarTime = days(Size) | months(Size)
 
 // Turns a directive's "600 hours, 400 cycles or twelve months after the first action" into
@@ -51,9 +54,63 @@ pub fn Thresholds.is_crossed_by(self, totals: Totals) -> Bool {
     or (@day is some(day) and totals.day >= day)
 }
 
+internal fn Grace.is_within(self, margin: Grace) -> Bool {
+  @hours <= margin.hours and @cycles <= margin.cycles and @days <= margin.days
+}
+
+// Moves each threshold that there is, and adds none. Returns none if one would be out of range.
+internal fn Thresholds.moved_by(self, grace: Grace) -> Thresholds? {
+  claim (result is not none) == @has_room_for(grace)
+  claim if result is some(moved) { moved.is_moved(self, grace) }
+
+  var moved = Thresholds {}
+  if @hours is some(hours) { moved.hours = try hours.checked_add(grace.hours) }
+  if @cycles is some(cycles) { moved.cycles = try cycles.checked_add(grace.cycles) }
+  if @day is some(day) { moved.day = try day.plus_days(grace.days) }
+  moved
+}
+
 // Whether the aircraft is still short of every threshold.
 internal spec fn Thresholds.is_ahead_of(self, totals: Totals) -> Bool {
   (if @hours is some(hours) { totals.hours < hours })
     and (if @cycles is some(cycles) { totals.cycles < cycles })
     and (if @day is some(day) { totals.day < day })
+}
+
+internal spec fn Thresholds.has_room_for(self, grace: Grace) -> Bool {
+  (if @hours is some(hours) { hours.units + grace.hours.units <= Int.max_value() })
+    and (if @cycles is some(cycles) { cycles + grace.cycles <= Int.max_value() })
+    and (if @day is some(day) { day.plus_days(grace.days) is not none })
+}
+
+// Whether these are the original thresholds, each later by exactly its grace.
+internal spec fn Thresholds.is_moved(self, original: Thresholds, grace: Grace) -> Bool {
+  @has_same_kinds(original)
+    and (if @hours is some(new) and original.hours is some(was) {
+      new.units == was.units + grace.hours.units
+    })
+    and (if @cycles is some(new) and original.cycles is some(was) { new == was + grace.cycles })
+    and (if @day is some(new) and original.day is some(was) {
+      new.day_number() == was.day_number() + grace.days
+    })
+}
+
+// Whether each of the original thresholds is still there, and is later by at most its margin.
+internal spec fn Thresholds.is_within(self, original: Thresholds, margin: Grace) -> Bool {
+  @has_same_kinds(original)
+    and (if @hours is some(new) and original.hours is some(was) {
+      was <= new and new - was <= margin.hours
+    })
+    and (if @cycles is some(new) and original.cycles is some(was) {
+      was <= new and new - was <= margin.cycles
+    })
+    and (if @day is some(new) and original.day is some(was) {
+      was <= new and new.day_number() - was.day_number() <= margin.days
+    })
+}
+
+spec fn Thresholds.has_same_kinds(self, other: Thresholds) -> Bool {
+  (@hours is none) == (other.hours is none)
+    and (@cycles is none) == (other.cycles is none)
+    and (@day is none) == (other.day is none)
 }

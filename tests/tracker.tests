@@ -1,4 +1,4 @@
-import deferred { ActionFailed, Crossing, Firing, Flight, Thresholds, Totals, Tracker }
+import deferred { ActionFailed, Crossing, Firing, Flight, Grace, Thresholds, Totals, Tracker }
 import runs
 import ../helpers { date }
 
@@ -105,5 +105,27 @@ test "a flight that's refused changes nothing and runs nothing" {
 
     expect tracker.logbook.totals == Totals { hours: 1, cycles: 1, day }
     expect paged().is_empty()
+  })
+}
+
+test "an extended step fires at its new threshold, and can't be extended again" {
+  runs.keeping(() => {
+    var tracker = new_tracker()
+    day = date("2027-01-08")
+    _ = tracker.defer("inspect", Thresholds { hours: 600 }, page, margin: Grace { hours: 60 })
+    tracker.extend("inspect", Grace { hours: 25 })
+    expect tracker.extend("inspect", Grace { hours: 1 }) fails :already_extended
+    expect tracker.add_flight(Flight { hours: 624.9, cycles: 1, day }).is_empty()
+    expect tracker.add_flight(Flight { hours: 0.1, cycles: 1, day }) == [done("inspect")]
+    expect Pager.page.calls[0].args.crossing.thresholds == Thresholds { hours: 625 }
+  })
+}
+
+test "only a known step with a margin can be extended" {
+  runs.keeping(() => {
+    var tracker = new_tracker()
+    _ = tracker.defer("inspect", Thresholds { hours: 600 }, page)
+    expect tracker.extend("inspect", Grace { hours: 0.1 }) fails :beyond_margin
+    expect tracker.extend("other", Grace { hours: 0.1 }) fails :unknown_step
   })
 }
