@@ -3,6 +3,8 @@
 
 pub module
 
+must only panic explicitly
+
 import time { Date }
 import ./logbook
 import ./step
@@ -40,6 +42,9 @@ ActionFailed is Shown {
 // One aircraft's steps and their actions. It holds later functions, so it lives inside a scope such
 // as `runs.keeping`. It's unique because a copy would run each action a second time.
 pub unique type Tracker { pub readonly logbook: Logbook, follow_ups: Map<Text, FollowUp> }
+  // Every waiting step has an action, and a step that has fired has none left to run.
+  claim every id: Text { @follow_ups.has(id) == @logbook.is_waiting(id) }
+  claim every method { @logbook.continues(old @logbook) }
 
 // A step that a call fired, and how its action ended.
 pub data Firing { step: Text, outcome: Outcome }
@@ -59,6 +64,13 @@ pub fn Tracker.defer(
   take follow_up: FollowUp,
   margin: Grace = Grace {},
 ) -> Firing? fails DeferRefusal uses tasks {
+  claim fails == ((old @logbook.steps).has(id) or due == Thresholds {})
+  claim if fails { identical(@logbook, old @logbook) }
+  claim if succeeds { @logbook.has_new_step(id, due, margin) }
+  claim @logbook.changed_only(id, old @logbook)
+  claim run_action.calls.size
+    == if succeeds and not due.is_ahead_of(@logbook.totals) { 1 } else { 0 }
+
   if @logbook.defer(id, due, margin) { return run_action(id, follow_up, edit @logbook) }
   @follow_ups[id] = follow_up
   none
@@ -66,6 +78,14 @@ pub fn Tracker.defer(
 
 // Grants a waiting step its one extension, which may move several of its thresholds.
 pub fn Tracker.extend(edit self, id: Str, grace: Grace) fails ExtendRefusal {
+  claim succeeds == ((old @logbook.steps).get(id) is some(step) and step.may_extend_by(grace))
+  claim if fails { identical(@logbook, old @logbook) }
+  claim if succeeds {
+    @logbook.steps[id].is_extension_of((old @logbook.steps)[id], grace)
+  }
+
+  claim @logbook.changed_only(id, old @logbook)
+
   @logbook.extend(id, grace)
 }
 
@@ -73,8 +93,27 @@ pub fn Tracker.extend(edit self, id: Str, grace: Grace) fails ExtendRefusal {
 // hold up the others, and doesn't fail this call, since a caller who tried again would count the
 // flight twice.
 pub fn Tracker.add_flight(edit self, flight: Flight) -> List<Firing> fails OutOfRange uses tasks {
+  claim fails == not (old @logbook.totals).has_room_for(flight)
+  claim if fails { identical(@logbook, old @logbook) }
+  claim if succeeds { @logbook.totals.is_sum(old @logbook.totals, flight) }
+  claim @logbook.follows(old @logbook)
+  claim every id: Text {
+    run_action(id).calls.size == if (old @logbook).would_fire(id, @logbook.totals) { 1 } else { 0 }
+  }
+
   var firings = List<Firing>()
-  for id in @logbook.add_flight(flight) {
+  fired = @logbook.add_flight(flight)
+  spec after = @logbook
+  for at, id in fired {
+    invariant @logbook.totals == after.totals and @logbook.follows(old @logbook)
+    invariant every other: Text {
+      @follow_ups.has(other) == ((old @logbook).is_waiting(other) and not fired[..at].has(other))
+    }
+
+    invariant every other: Text {
+      run_action(other).calls.size == fired[..at].count(each => each == other)
+    }
+
     follow_up = @follow_ups.swap_remove(id) else panic("each waiting step has an action")
     firings.push(run_action(id, follow_up, edit @logbook))
   }
@@ -84,12 +123,23 @@ pub fn Tracker.add_flight(edit self, flight: Flight) -> List<Firing> fails OutOf
 
 // Moves the calendar on a day with no flight, so that a parked aircraft's steps fire too.
 pub fn Tracker.advance_to(edit self, day: Date) -> List<Firing> uses tasks {
+  spec before = old @logbook.totals
+
+  claim @logbook.totals
+    == Totals { ..before, day: if before.day >= day { before.day } else { day } }
+  claim @logbook.follows(old @logbook)
+  claim every id: Text {
+    run_action(id).calls.size == if (old @logbook).would_fire(id, @logbook.totals) { 1 } else { 0 }
+  }
+
   @add_flight(Flight { hours: 0, cycles: 0, day }) catch _ {
     panic("adding nothing can't overflow")
   }
 }
 
 fn run_action(id: Str, follow_up: FollowUp, edit logbook: Logbook) -> Firing {
+  proved require logbook.steps.has(id) and logbook.steps[id].has_fired()
+
   thresholds = logbook.steps[id].thresholds
   follow_up(Crossing { tail: logbook.tail, step: id, thresholds, totals: logbook.totals }) catch e {
     logbook.note_failure(id, e.reason)

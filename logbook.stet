@@ -15,10 +15,7 @@ pub type Logbook {
 }
   // No step is left waiting once the aircraft has reached one of its thresholds.
   claim every _, step in @steps { not step.is_due_at(@totals) }
-  claim every method {
-    @totals.is_at_least(old @totals)
-      and every id, step in old @steps { @steps.has(id) and @steps[id].continues(step) }
-  }
+  claim every method { @continues(old self) }
 
 pub type DeferRefusal = duplicate_id | no_threshold
 
@@ -42,12 +39,7 @@ internal fn Logbook.defer(edit self, id: Str, due: Thresholds, margin: Grace) ->
   claim fails == ((old @steps).has(id) or due == Thresholds {})
   claim if fails { identical(self, old self) }
   claim if succeeds {
-    result == not due.is_ahead_of(@totals)
-      and @steps.has(id)
-      and @steps[id].original == due
-      and @steps[id].margin == margin
-      and @steps[id].thresholds == due
-      and @steps[id].has_fired() == result
+    @has_new_step(id, due, margin) and result == @steps[id].has_fired()
   }
 
   claim @changed_only(id, old self)
@@ -75,8 +67,7 @@ internal fn Logbook.add_flight(edit self, flight: Flight) -> List<Text> fails Ou
   claim fails == not (old @totals).has_room_for(flight)
   claim if fails { identical(self, old self) }
   claim if succeeds { @totals.is_sum(old @totals, flight) }
-  claim every id: Text { @steps.has(id) == (old @steps).has(id) }
-  claim every id, step in old @steps { @steps[id].follows(step, @totals) }
+  claim @follows(old self)
   claim if succeeds {
     every id: Text {
       result.count(each => each == id) == if (old self).would_fire(id, @totals) { 1 } else { 0 }
@@ -114,6 +105,30 @@ internal spec fn Logbook.changed_only(self, id: Str, before: Logbook) -> Bool {
     and every other: Text { other == id or @steps.get(other) == before.steps.get(other) }
 }
 
+internal spec fn Logbook.has_new_step(self, id: Str, due: Thresholds, margin: Grace) -> Bool {
+  @steps.get(id) is some(step)
+    and step.original == due
+    and step.margin == margin
+    and step.thresholds == due
+    and step.has_fired() == not due.is_ahead_of(@totals)
+}
+
+// Whether these are the steps that there were before, with just the ones that are now due fired.
+internal spec fn Logbook.follows(self, before: Logbook) -> Bool {
+  (every id: Text { @steps.has(id) == before.steps.has(id) })
+    and every id, step in before.steps { @steps.has(id) and @steps[id].follows(step, @totals) }
+}
+
 internal spec fn Logbook.would_fire(self, id: Str, totals: Totals) -> Bool {
   @steps.get(id) is some(step) and step.is_due_at(totals)
+}
+
+internal spec fn Logbook.is_waiting(self, id: Str) -> Bool {
+  @steps.get(id) is some(step) and step.fired_at is none
+}
+
+// No total has gone down, and no step, firing or extension has been lost or changed.
+internal spec fn Logbook.continues(self, before: Logbook) -> Bool {
+  @totals.is_at_least(before.totals)
+    and every id, step in before.steps { @steps.has(id) and @steps[id].continues(step) }
 }

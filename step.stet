@@ -84,7 +84,6 @@ internal spec fn Step.is_due_at(self, totals: Totals) -> Bool {
 internal spec fn Step.follows(self, before: Step, totals: Totals) -> Bool {
   @has_same_terms(before)
     and @thresholds == before.thresholds
-    and @failure == before.failure
     and @fired_at == if before.is_due_at(totals) { some(totals) } else { before.fired_at }
 }
 
