@@ -12,3 +12,10 @@
 4. A step is extended at most once.
 5. An extended threshold is never more than the original plus the directive's margin.
 6. A call that's refused changes nothing.
+
+## Other rules
+- An extension is judged by the flights and days that the tracker has been given. A flight that's logged after it counts against the extended thresholds, whenever it was flown.
+- Grace for a kind of threshold that a step doesn't have is ignored, as long as it's within the margin. An extension that would move nothing is refused, and doesn't use up the step's one extension.
+- Months that end in a shorter month end on its last day, so twelve months after 29 February is 28 February.
+- The work-order and grounding ports have 30 seconds to answer. After that the action has failed, and its reason says that the request may still have gone through.
+- Hours or cycles that don't fit in 64 bits, and dates after the year 9999, are refused.

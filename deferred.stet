@@ -137,6 +137,38 @@ pub fn Tracker.advance_to(edit self, day: Date) -> List<Firing> uses tasks {
   }
 }
 
+// The importer provides these two, if it uses the actions below. Their time limits keep a system
+// that hangs from holding up a grounding that the same flight made due.
+pub port WorkOrders {
+  open(crossing: Crossing, task: Str) keeps within 30s -> opened | not_opened(reason: Text)
+}
+
+pub port Grounding {
+  ground(crossing: Crossing, why: Str) keeps within 30s -> grounded | not_grounded(reason: Text)
+}
+
+// Returns an action that opens a work order for `task`.
+pub fn open_work_order(task: Str) -> FollowUp uses WorkOrders {
+  crossing => match WorkOrders.open(crossing, task) {
+    :opened => {}
+    :not_opened(reason) => fail ActionFailed { reason }
+    :timed_out | :canceled | :malformed | :cut_short(_) => fail ActionFailed {
+      reason: "no clear answer, so the work order may or may not be open",
+    }
+  }
+}
+
+// Returns an action that grounds the tail.
+pub fn ground_tail(why: Str) -> FollowUp uses Grounding {
+  crossing => match Grounding.ground(crossing, why) {
+    :grounded => {}
+    :not_grounded(reason) => fail ActionFailed { reason }
+    :timed_out | :canceled | :malformed | :cut_short(_) => fail ActionFailed {
+      reason: "no clear answer, so the tail may or may not be grounded",
+    }
+  }
+}
+
 fn run_action(id: Str, follow_up: FollowUp, edit logbook: Logbook) -> Firing {
   proved require logbook.steps.has(id) and logbook.steps[id].has_fired()
 
