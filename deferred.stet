@@ -54,6 +54,22 @@ pub fn Tracker.new(tail: Str, totals: Totals) -> Tracker {
   Tracker { logbook: Logbook.new(tail, totals), follow_ups: Map() }
 }
 
+// Carries on from a logbook that was saved. Actions are code and can't be saved, so this asks for
+// the action of each step that's still waiting, by its id. It runs none of them.
+pub fn Tracker.restore<E>(
+  take saved: Logbook,
+  follow_up_for: fn(Str) -> FollowUp fails E,
+) -> Tracker fails E {
+  claim if succeeds { identical(result.logbook, old saved) }
+
+  var follow_ups = Map<Text, FollowUp>()
+  for id, step in saved.steps {
+    if not step.has_fired() { follow_ups[id] = follow_up_for(id) }
+  }
+
+  Tracker { logbook: saved, follow_ups }
+}
+
 // Stores a step with its action. If the aircraft has already reached one of the thresholds, the
 // action runs now, and the result says how it ended. `margin` is the most grace that the directive
 // allows, so a step without one can't be extended.

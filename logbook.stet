@@ -2,6 +2,7 @@
 // nothing. The methods that change it are internal, so that an importer can't fire a step without
 // running its action.
 
+import json { Json }
 import ./step { ExtendRefusal, Step }
 import ./thresholds { Grace, Thresholds }
 import ./totals { Flight, OutOfRange, Totals }
@@ -16,6 +17,9 @@ pub type Logbook {
   // No step is left waiting once the aircraft has reached one of its thresholds.
   claim every _, step in @steps { not step.is_due_at(@totals) }
   claim every method { @continues(old self) }
+
+// Reading tests the claims above and Step's, so a saved logbook that breaks one is rejected.
+pub Logbook is Json
 
 pub type DeferRefusal = duplicate_id | no_threshold
 

@@ -1,5 +1,6 @@
 // One deferred step of a directive, without its action.
 
+import json { Json }
 import ./thresholds { Grace, Thresholds }
 import ./totals { Totals }
 
@@ -14,9 +15,12 @@ pub type Step {
   // Why the step's action failed, if it did.
   pub readonly failure: Text? = none,
 }
+  claim @original != Thresholds {}
   claim @thresholds.is_within(@original, @margin)
   claim if @fired_at is some(totals) { not @thresholds.is_ahead_of(totals) }
   claim if @failure is not none { @fired_at is not none }
+
+pub Step is Json
 
 pub type ExtendRefusal =
   | unknown_step
@@ -40,6 +44,8 @@ ExtendRefusal is Shown {
 }
 
 internal fn Step.new(due: Thresholds, margin: Grace) -> Step {
+  require not due.is_empty()
+
   Step { original: due, margin, thresholds: due }
 }
 

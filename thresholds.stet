@@ -1,13 +1,18 @@
 // The hours, cycles and date at which a step is due.
 
+import json { Json }
 import time { Date }
 import ./totals { Cycles, Hours, OutOfRange, Totals }
 
 // A step is due at whichever of these comes first. They're lifetime totals, and not intervals.
 pub data Thresholds { hours: Hours? = none, cycles: Cycles? = none, day: Date? = none }
 
+Thresholds is Json
+
 // An amount by which thresholds move: the most that a directive allows, or what a planner grants.
 pub data Grace { hours: Hours = 0, cycles: Cycles = 0, days: Size = 0 }
+
+Grace is Json
 
 pub type CalendarTime = days(Size) | months(Size)
 

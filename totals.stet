@@ -1,5 +1,6 @@
 // How much an aircraft has flown, and how a flight adds to that.
 
+import json { Json }
 import time { Date }
 
 // Flight hours, in exact tenths.
@@ -8,6 +9,8 @@ pub type Cycles = Int where it >= 0
 
 // An aircraft's lifetime hours and cycles, as of a day.
 pub data Totals { hours: Hours, cycles: Cycles, day: Date }
+
+Totals is Json
 
 // What one flight adds, and the day that it was flown.
 pub data Flight { hours: Hours, cycles: Cycles, day: Date }

@@ -1,0 +1,71 @@
+import deferred { Firing, Grace, Logbook, Thresholds, Totals, Tracker, WorkOrders }
+import json
+import runs
+import ../helpers { date }
+
+with deferred
+
+// "failed" has fired and its action failed, and "extended" is still waiting.
+const saved = `{"tail":"N101","totals":{"hours":10.5,"cycles":4,"day":"2027-01-07"},"steps":{`
+  + `"failed":{"original":{"cycles":4},"margin":{"hours":0.0,"cycles":0,"days":0},`
+  + `"thresholds":{"cycles":4},"fired_at":{"hours":10.5,"cycles":4,"day":"2027-01-07"},`
+  + `"failure":"no hangar"},`
+  + `"extended":{"original":{"day":"2027-02-01"},"margin":{"hours":0.0,"cycles":0,"days":9},`
+  + `"thresholds":{"day":"2027-02-06"}}}}`
+
+test "a logbook is saved as JSON" {
+  runs.keeping(() => {
+    var tracker = Tracker.new("N101", Totals { hours: 10.5, cycles: 4, day: date("2027-01-07") })
+    inspect = deferred.open_work_order("Inspect")
+    WorkOrders.open.answer_next(:not_opened("no hangar"))
+    _ = tracker.defer("failed", Thresholds { cycles: 4 }, inspect)
+    _ = tracker.defer("extended", Thresholds { day: date("2027-02-01") }, inspect, Grace {
+      days: 9,
+    })
+
+    tracker.extend("extended", Grace { days: 5 })
+    expect json.encode(tracker.logbook) == saved
+  })
+}
+
+test "a restart forgets no firing, failure or extension" {
+  runs.keeping(() => {
+    var tracker = Tracker.restore(json.decode<Logbook>(saved), id => {
+      expect id == "extended"
+      deferred.open_work_order("Inspect")
+    })
+
+    expect tracker.logbook.failed_steps() == ["failed"]
+    expect tracker.extend("extended", Grace { days: 1 }) fails :already_extended
+    expect tracker.advance_to(date("2027-02-05")).is_empty()
+    expect tracker.advance_to(date("2027-02-06")) == [Firing { step: "extended", outcome: :done }]
+    expect WorkOrders.opened.map(order => order.step) == ["extended"]
+  })
+}
+
+data UnknownStep { id: Text }
+
+test "a waiting step can't be restored without its action" {
+  runs.keeping(() => {
+    expect Tracker.restore(json.decode<Logbook>(saved), id => fail UnknownStep {
+      id,
+    }) fails UnknownStep { id: "extended" }
+  })
+}
+
+test "a saved logbook that breaks a rule is rejected" {
+  (good, bad) = each(
+    (`"2027-02-06"`, `"2027-02-11"`),                    // beyond the margin
+    (`"2027-02-06"`, `"2027-01-31"`),                    // before the original
+    (`{"day":"2027-02-06"}`, `{}`),                      // a threshold is lost
+    (`{"cycles":4}`, `{}`),                              // no threshold at all
+    (`{"cycles":4}`, `{"cycles":5}`),                    // fired early
+    (`"2027-01-07"},"steps"`, `"2027-02-06"},"steps"`),  // due, and not fired
+    (`10.5`, `-10.5`),
+    (`10.5`, `10.55`),
+    (`"extended"`, `"failed"`),  // two steps with one id
+  )
+
+  expect saved.contains(good)
+  expect json.decode<Logbook>(saved.replace(good, bad)) fails json.Error { .. }
+}
