@@ -1,0 +1,89 @@
+// A small maintenance system. It defers two steps of a directive, extends one, restarts, and flies
+// the aircraft until both have fired.
+
+import deferred {
+  Crossing, Firing, Flight, FollowUp, Grace, Grounding, Logbook, Thresholds, Totals, Tracker,
+  WorkOrders,
+}
+import json
+import runs
+import time { Date }
+
+// A real system would call its own services here.
+type Hangar {}
+
+Hangar is WorkOrders {
+  fn open(self, crossing: Crossing, task: Str) -> WorkOrders.open {
+    Console.print("{describe(crossing)}: work order opened: {task}")
+    :opened
+  }
+}
+
+Hangar is Grounding {
+  fn ground(self, crossing: Crossing, why: Str) -> Grounding.ground {
+    Console.print("{describe(crossing)}: grounded: {why}")
+    :grounded
+  }
+}
+
+fn describe(crossing: Crossing) -> Text {
+  Totals { hours, cycles, day } = crossing.totals
+  "{day} {crossing.tail} at {hours} hours and {cycles} cycles"
+}
+
+data UnknownStep { id: Text }
+
+fn follow_up_for(id: Str) -> FollowUp {
+  match id {
+    "inspect" => deferred.open_work_order("Repeat the spar inspection")
+    "replace" => deferred.ground_tail("The spar fitting must be replaced")
+    else => fail UnknownStep { id }
+  }
+}
+
+// A failed action isn't run again, so someone has to hear of it.
+fn report(firing: Firing) {
+  if firing.outcome is :failed(reason) { Log.line("follow up {firing.step} by hand: {reason}") }
+}
+
+// Returns the logbook as it would be saved.
+fn plan(first_action: Totals) -> Text {
+  var tracker = Tracker.new("N101", first_action)
+  inspect = Thresholds.after(first_action, hours: 600, cycles: 400, calendar: :months(12))
+  replace = Thresholds.after(first_action, calendar: :months(18))
+  for (id, due, margin) in [
+    ("inspect", inspect, Grace { hours: 60 }),
+    ("replace", replace, Grace {}),
+  ] {
+    if tracker.defer(id, due, follow_up_for(id), margin) is some(firing) { report(firing) }
+  }
+
+  for _ in 0..2 {
+    tracker.extend("inspect", Grace { hours: 25 }) catch e {
+      Console.print("Extension refused: {e}")
+      continue
+    }
+
+    Console.print("Extension granted: 25 hours")
+  }
+
+  json.encode(tracker.logbook)
+}
+
+fn fly(saved: Str) {
+  var tracker = Tracker.restore(json.decode<Logbook>(saved), follow_up_for)
+  for day in Date { year: 2027, month: 1, day: 8 }.through(Date { year: 2027, month: 6, day: 30 }) {
+    for firing in tracker.add_flight(Flight { hours: 7.3, cycles: 2, day }) { report(firing) }
+  }
+
+  // The aircraft is parked, and the calendar runs on.
+  for firing in tracker.advance_to(Date { year: 2028, month: 7, day: 7 }) { report(firing) }
+}
+
+fn main() {
+  first_action = Totals { hours: 12_000, cycles: 8000, day: Date { year: 2027, month: 1, day: 7 } }
+  with WorkOrders = Hangar {}, Grounding = Hangar {} {
+    saved = runs.keeping(() => plan(first_action))
+    runs.keeping(() => fly(saved))
+  }
+}
