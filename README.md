@@ -1,3 +1,70 @@
 # deferred
 
-A Stet package that stores the follow-up actions of an aircraft's deferred directive steps, and runs each one once, when the aircraft first reaches the step's hours, cycles or date.
+A Stet package that stores the follow-up actions of an aircraft's deferred directive steps. It runs each action once, when the aircraft first reaches the step's hours, cycles or date, and lets a planner extend a step once, within the directive's margin.
+
+Add it to a program with `stet add PATH fleet/deferred`, where PATH is this folder.
+
+```stet
+import fleet/deferred { Flight, Grace, Thresholds, Totals, Tracker, WorkOrders }
+import runs
+import time { Date }
+
+test "the repeat inspection opens a work order" with deferred {
+  runs.keeping(() => {
+    day = Date { year: 2027, month: 1, day: 7 }
+    first_action = Totals { hours: 12_000, cycles: 8000, day }
+    var tracker = Tracker.new("N101", first_action)
+
+    due = Thresholds.after(first_action, hours: 600, cycles: 400, calendar: :months(12))
+    inspect = deferred.open_work_order("Repeat the spar inspection")
+    expect tracker.defer("AD-27-01 (h)", due, inspect, margin: Grace { hours: 60 }) is none
+
+    tracker.extend("AD-27-01 (h)", Grace { hours: 25 })
+    expect tracker.extend("AD-27-01 (h)", Grace { hours: 5 }) fails :already_extended
+
+    expect tracker.add_flight(Flight { hours: 624.9, cycles: 300, day }).is_empty()
+    expect tracker.add_flight(Flight { hours: 0.1, cycles: 1, day })[0].outcome == :done
+    expect WorkOrders.opened.size == 1
+  })
+}
+```
+
+That's a test, for a .tests file. demo/main.stet is a whole program, with its own providers and a restart. Run it with `stet run demo/main.stet`.
+
+## The calls
+A `Tracker` is for one aircraft. It holds code, so it lives inside a call of `runs.keeping`.
+
+| Call | What it does |
+|-|-|
+| `Tracker.new(tail, totals)` | Starts from the aircraft's lifetime hours and cycles, and the day. |
+| `defer(id, thresholds, action, margin)` | Stores a step. If it's already due, its action runs now. It needs a threshold and an id that this aircraft has never used, so each repeat of an inspection has its own. |
+| `add_flight(flight)` | Adds hours and cycles, moves the calendar, and runs the actions that are now due, in the order that they were deferred. Give each flight once. One that's logged late still counts. |
+| `advance_to(day)` | Does the same with no flight. The package reads no clock, so call this each day, and before an extension. The calendar never goes back, so check the dates that people type. |
+| `extend(id, grace)` | Moves a waiting step's thresholds later, once. |
+| `logbook` | The totals and the steps, to read or to save as JSON. |
+| `Tracker.restore(logbook, follow_up_for)` | Carries on from a saved logbook, and asks for each waiting step's action by its id. |
+
+**Actions.** `open_work_order(task)` and `ground_tail(why)` call the ports `WorkOrders` and `Grounding`, which your program provides. Any closure that takes a `Crossing` will do too, and it may use your own ports.
+
+**An action that fails isn't run again.** `defer`, `add_flight` and `advance_to` return how each action ended, and `logbook.failed_steps()` lists those that someone has to follow up by hand.
+
+**Saving.** Save the logbook after each call, and keep one tracker for an aircraft at a time. A tracker that's restored from an older logbook, as after a crash between an action and the save, runs that action again. So have your providers ignore a repeat of a crossing's `tail` and `step`.
+
+**Fakes.** A test that says `with deferred` gets a fake of each port. It can read `WorkOrders.opened` and `Grounding.grounded`, and set either's `refusal` to make it refuse.
+
+## What's proved
+- A flight adds exactly its hours and cycles. No call lowers either total, or turns the calendar back.
+- A step fires in the call that first reaches any of its thresholds, and not before. Every waiting step has an action, and that call hands it on to be run exactly once.
+- A step that has fired stays fired, and its action is gone.
+- A step is extended at most once, by exactly the grace that was granted. No threshold is ever earlier than the original, or later than the original plus the margin.
+- An extension is accepted exactly when the step is waiting and unextended, and the grace is within the margin, moves a threshold and stays in range.
+- A call that's refused leaves the logbook as it was.
+- A tracker is restored with just the logbook that it was given.
+
+## What's only tested
+- The last few lines that call the action: that it's the one stored with that step, what it's told, the order of actions, and how their outcomes are reported. These are compared with a model, on generated calls and restarts.
+- `Thresholds.after`, the JSON format, and the fakes.
+- The work-order and grounding actions, with simulated lost and late calls.
+- Size: test/lifetime.stet flies 100,000 flights past 2,000 steps in about a second. Each flight looks at every step.
+
+Reading a logbook checks it at run time, and rejects one with a step that's beyond its margin, that fired early, or that's due and hasn't fired.
