@@ -16,6 +16,10 @@ pub type Logbook {
 }
   // No step is left waiting once the aircraft has reached one of its thresholds.
   claim every _, step in @steps { not step.is_due_at(@totals) }
+  // No step has fired at totals that are still to come, which would keep its action from running.
+  claim every _, step in @steps {
+    if step.fired_at is some(then) { @totals.is_at_least(then) }
+  }
   claim every method { @continues(old self) }
 
 // Reading tests the claims above and Step's, so a saved logbook that breaks one is rejected.

@@ -69,3 +69,16 @@ test "a saved logbook that breaks a rule is rejected" {
   expect saved.contains(good)
   expect json.decode<Logbook>(saved.replace(good, bad)) fails json.Error { .. }
 }
+
+test "a step can't have fired at totals that the aircraft hasn't reached" {
+  totals = `"totals":{"hours":10.5,"cycles":4,"day":"2027-01-07"}`
+  behind = each(
+    `"totals":{"hours":10.5,"cycles":1,"day":"2027-01-07"}`,  // Its action would never run.
+    `"totals":{"hours":10.5,"cycles":3,"day":"2027-01-07"}`,
+    `"totals":{"hours":10.4,"cycles":4,"day":"2027-01-07"}`,
+    `"totals":{"hours":10.5,"cycles":4,"day":"2027-01-06"}`,
+  )
+
+  expect saved.contains(totals)
+  expect json.decode<Logbook>(saved.replace(totals, behind)) fails json.Error { .. }
+}
