@@ -51,6 +51,9 @@ pub data Firing { step: Text, outcome: Outcome }
 pub type Outcome = done | failed(reason: Text)
 
 pub fn Tracker.new(tail: Str, totals: Totals) -> Tracker {
+  claim result.logbook.tail == tail and result.logbook.totals == totals
+  claim result.logbook.steps.is_empty()
+
   Tracker { logbook: Logbook.new(tail, totals), follow_ups: Map() }
 }
 

@@ -135,8 +135,10 @@ internal spec fn Logbook.is_waiting(self, id: Str) -> Bool {
   @steps.get(id) is some(step) and step.fired_at is none
 }
 
-// No total has gone down, and no step, firing or extension has been lost or changed.
+// It's the same aircraft, no total has gone down, and no step, firing or extension has been lost or
+// changed.
 internal spec fn Logbook.continues(self, before: Logbook) -> Bool {
-  @totals.is_at_least(before.totals)
+  @tail == before.tail
+    and @totals.is_at_least(before.totals)
     and every id, step in before.steps { @steps.has(id) and @steps[id].continues(step) }
 }

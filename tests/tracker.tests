@@ -23,6 +23,25 @@ fn new_tracker() -> Tracker {
 
 fn done(step: Str) -> Firing { Firing { step, outcome: :done } }
 
+test "a new tracker starts from what it was given" (tail: Text, totals: Totals) {
+  runs.keeping(() => {
+    tracker = Tracker.new(tail, totals)
+    expect tracker.logbook.tail == tail and tracker.logbook.totals == totals
+    expect tracker.logbook.steps.is_empty()
+  })
+}
+
+test "an old aircraft's step counts from its lifetime totals" {
+  runs.keeping(() => {
+    day = date("2027-01-07")
+    var tracker = Tracker.new("N101", Totals { hours: 90_000.5, cycles: 60_000, day })
+    expect tracker.defer("inspect", Thresholds { cycles: 60_002 }, page) is none
+    expect tracker.add_flight(Flight { hours: 1, cycles: 1, day }).is_empty()
+    expect tracker.add_flight(Flight { hours: 1, cycles: 1, day }) == [done("inspect")]
+    expect tracker.logbook.totals == Totals { hours: 90_002.5, cycles: 60_002, day }
+  })
+}
+
 test "an action runs at the first crossing, and never again" {
   runs.keeping(() => {
     var tracker = new_tracker()
