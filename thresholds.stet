@@ -24,6 +24,36 @@ pub fn Thresholds.after(
   cycles: Cycles? = none,
   calendar: CalendarTime? = none,
 ) -> Thresholds fails OutOfRange {
+  claim succeeds
+    == ((if hours is some(interval) {
+      first_action.hours.units + interval.units <= Int.max_value()
+    })
+      and (if cycles is some(interval) { first_action.cycles + interval <= Int.max_value() })
+      and (if calendar is some(interval) { interval.ends_by_9999(first_action.day) }))
+
+  // Each interval that's given becomes a threshold, even one of 0, and there are no others.
+  claim if succeeds {
+    match hours {
+      some(interval) =>
+        result.hours is some(due) and due.units == first_action.hours.units + interval.units
+      none => result.hours is none
+    }
+  }
+
+  claim if succeeds {
+    match cycles {
+      some(interval) => result.cycles is some(due) and due == first_action.cycles + interval
+      none => result.cycles is none
+    }
+  }
+
+  claim if succeeds {
+    match calendar {
+      some(interval) => result.day is some(due) and interval.runs_from(first_action.day, due)
+      none => result.day is none
+    }
+  }
+
   var due = Thresholds {}
   if hours is some(interval) {
     due.hours = first_action.hours.checked_add(interval) else fail OutOfRange {}
@@ -73,6 +103,23 @@ internal fn Thresholds.moved_by(self, grace: Grace) -> Thresholds? {
   if @cycles is some(cycles) { moved.cycles = try cycles.checked_add(grace.cycles) }
   if @day is some(day) { moved.day = try day.plus_days(grace.days) }
   moved
+}
+
+// Whether this is the time from `start` to `end`.
+spec fn CalendarTime.runs_from(self, start: Date, end: Date) -> Bool {
+  match self {
+    :days(count) => end.day_number() == start.day_number() + count
+    :months(count) => end.year * 12 + end.month == start.year * 12 + start.month + count
+      and end.day == min(start.day, time.days_in_month(end.year, end.month))
+  }
+}
+
+spec fn CalendarTime.ends_by_9999(self, start: Date) -> Bool {
+  match self {
+    :days(count) =>
+      start.day_number() + count <= Date { year: 9999, month: 12, day: 31 }.day_number()
+    :months(count) => start.year * 12 + start.month + count <= 9999 * 12 + 12
+  }
 }
 
 // Whether the aircraft is still short of every threshold.

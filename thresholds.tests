@@ -24,6 +24,22 @@ test "intervals count from the first action" {
     == Thresholds { day: date("2027-04-07") }
 }
 
+test "each interval becomes its threshold, whichever others are given" {
+  first_action = totals_on("2027-01-07", hours: 12_000.5, cycles: 8000)
+  (hours, due_hours): (Hours?, Hours?) = each((none, none), (0, 12_000.5), (600, 12_600.5))
+  (cycles, due_cycles): (Cycles?, Cycles?) = each((none, none), (0, 8000), (400, 8400))
+  (calendar, due_day): (CalendarTime?, Date?) = each(
+    (none, none),
+    (:days(0), date("2027-01-07")),
+    (:months(0), date("2027-01-07")),
+    (:days(365), date("2028-01-07")),
+    (:months(14), date("2028-03-07")),
+  )
+
+  expect Thresholds.after(first_action, hours, cycles, calendar)
+    == Thresholds { hours: due_hours, cycles: due_cycles, day: due_day }
+}
+
 test "months that end in a short one end on its last day" {
   expect Thresholds.after(totals_on("2028-02-29"), calendar: :months(12)).day == date("2029-02-28")
   expect Thresholds.after(totals_on("2027-08-31"), calendar: :months(6)).day == date("2028-02-29")
@@ -38,4 +54,15 @@ test "an interval that wouldn't fit is refused" {
     first_action,
     calendar: each(:days(1), :months(1), :months(1 << 56)),
   ) fails OutOfRange {}
+}
+
+test "an interval may end on the last hour, cycle and day that fit" {
+  first_action = totals_on("9999-10-31", hours: 0.1, cycles: 1)
+  most = Int.max_value()
+  expect Thresholds.after(
+    first_action,
+    Hours.units(most - 1),
+    most - 1,
+    each(:days(61), :months(2)),
+  ) == Thresholds { hours: Hours.units(most), cycles: most, day: date("9999-12-31") }
 }
