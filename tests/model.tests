@@ -1,6 +1,8 @@
 // Compares the tracker with a model that's written from the spec and calls nothing of the package.
 
-import deferred { ActionFailed, Firing, Flight, Grace, Hours, Logbook, Thresholds, Totals, Tracker }
+import deferred {
+  ActionFailed, Crossing, Firing, Flight, Grace, Hours, Logbook, Thresholds, Totals, Tracker,
+}
 import json
 import runs
 import time { Date }
@@ -20,24 +22,27 @@ type Call =
 
 data ModelStep {
   id: Id,
+  original: [Int?; 3],
   due: [Int?; 3],
   margin: [Small; 3],
   is_extended: Bool = false,
-  has_fired: Bool = false,
+  fired_at: [Int; 3]? = none,
 }
 
-data Model { used: [Int; 3] = [0; 3], steps: List<ModelStep> = [], ran: List<Text> = [] }
+// `told` has what each action was told, in the order that they ran.
+data Model { tail: Text, used: [Int; 3], steps: List<ModelStep> = [], told: List<Crossing> = [] }
 
 // Returns whether the call is accepted.
 fn Model.apply(edit self, call: Call) -> Bool {
   match call {
     :defer(id, due, margin) => {
       if @steps.any(step => step.id == id) or due.all(limit => limit is none) { return false }
-      @steps.push(ModelStep { id, due: [due[0], due[1], due[2]], margin })
+      original: [Int?; 3] = [due[0], due[1], due[2]]
+      @steps.push(ModelStep { id, original, due: original, margin })
     }
     :extend(id, grace) => {
       edit step = @steps.first_where(step => step.id == id) else return false
-      if step.is_extended or step.has_fired { return false }
+      if step.is_extended or step.fired_at is not none { return false }
       if [0, 1, 2].any(kind => grace[kind] > step.margin[kind]) { return false }
       for kind in 0..3 {
         if step.due[kind] is some(limit) and grace[kind] > 0 {
@@ -54,10 +59,11 @@ fn Model.apply(edit self, call: Call) -> Bool {
   }
 
   for edit step in @steps {
-    if not step.has_fired
+    if step.fired_at is none
         and [0, 1, 2].any(kind => step.due[kind] is some(limit) and @used[kind] >= limit) {
-      step.has_fired = true
-      @ran.push(step.id.name)
+      step.fired_at = @used
+      thresholds = thresholds_of(step.due)
+      @told.push(Crossing { tail: @tail, step: step.id.name, thresholds, totals: totals_of(@used) })
     }
   }
 
@@ -65,13 +71,13 @@ fn Model.apply(edit self, call: Call) -> Bool {
 }
 
 port Actions {
-  ran(id: Str)
+  ran(id: Str, crossing: Crossing)
 }
 
 // Each action records the id that it was stored under, so one that's run for another step shows.
 fn action(id: Str) -> deferred.FollowUp {
   crossing => {
-    Actions.ran(id)
+    Actions.ran(id, crossing)
     if crossing.step == "broken" { fail ActionFailed { reason: "broken" } }
   }
 }
@@ -86,13 +92,18 @@ fn totals_of(used: [Int; 3]) -> Totals {
   Totals { hours: Hours.units(used[0]), cycles: used[1], day: day_of(used[2]) }
 }
 
+fn thresholds_of(due: [Int?; 3]) -> Thresholds {
+  var thresholds = Thresholds { day: due[2].map(day => day_of(day)) }
+  if due[0] is some(tenths) { thresholds.hours = Hours.units(tenths) }
+  if due[1] is some(cycles) { thresholds.cycles = cycles }
+  thresholds
+}
+
 // Returns what the call fired, or none if it was refused.
 fn apply(edit tracker: Tracker, call: Call) -> List<Firing>? {
   match call {
     :defer(id, due, margin) => {
-      var thresholds = Thresholds { day: due[2].map(day => day_of(day)) }
-      if due[0] is some(tenths) { thresholds.hours = Hours.units(tenths) }
-      if due[1] is some(cycles) { thresholds.cycles = cycles }
+      thresholds = thresholds_of([due[0], due[1], due[2]])
       firing = tracker.defer(id.name, thresholds, action(id.name), grace_of(margin)) catch _ {
         return none
       }
@@ -113,9 +124,24 @@ fn apply(edit tracker: Tracker, call: Call) -> List<Firing>? {
   }
 }
 
-test "the tracker agrees with the model, across restarts" (calls: List<Call>) {
+fn expect_same_state(logbook: Logbook, model: Model) {
+  expect logbook.tail == model.tail and logbook.totals == totals_of(model.used)
+  expect logbook.steps.keys() == model.steps.map(step => copy step.id.name)
+  for expected in model.steps {
+    step = logbook.steps[expected.id.name]
+    expect step.original == thresholds_of(expected.original)
+    expect step.thresholds == thresholds_of(expected.due)
+    expect step.margin == grace_of(expected.margin) and step.is_extended() == expected.is_extended
+    expect step.fired_at == expected.fired_at.map(used => totals_of(used))
+    expect step.failure == if step.has_fired() and expected.id == :broken { "broken" } else { none }
+  }
+}
+
+// Makes each call on both, and returns the model as it ends up.
+fn compare(tail: Str, start: [Small; 3], calls: [Call]) -> Model {
   runs.keeping(() => {
-    var model = Model {}, tracker = Tracker.new("N101", totals_of([0; 3])), reported = List<Text>()
+    var model = Model { tail, used: [start[0], start[1], start[2]] }
+    var tracker = Tracker.new(tail, totals_of(model.used)), reported = List<Text>()
     for call in calls {
       firings = apply(edit tracker, call)
       expect (firings is not none) == model.apply(call)
@@ -124,9 +150,43 @@ test "the tracker agrees with the model, across restarts" (calls: List<Call>) {
         reported.push(firing.step)
       }
 
-      expect Actions.ran.calls.map(ran => ran.args.id) == model.ran and reported == model.ran
-      expect tracker.logbook.totals == totals_of(model.used)
-      expect tracker.logbook.failed_steps() == model.ran.filter(id => id == "broken")
+      ran = model.told.map(crossing => crossing.step)
+      expect Actions.ran.calls.map(each => each.args.id) == ran and reported == ran
+      expect Actions.ran.calls.map(each => each.args.crossing) == model.told
+      expect tracker.logbook.failed_steps() == ran.filter(id => id == "broken")
+      expect_same_state(tracker.logbook, model)
     }
+
+    model
   })
+}
+
+test "the tracker agrees with the model, across restarts" (
+  tail: Text,
+  start: [Small; 3],
+  calls: List<Call>,
+) {
+  _ = compare(tail, start, calls)
+}
+
+// Generated calls seldom extend a step and then reach it, so this does that for every kind of step.
+test "the tracker agrees with the model on each way to extend a step and then reach it" {
+  due: [Limit?; 3] = [each(none, 3), each(none, 4), each(none, 5)]
+  grace: [Small; 3] = each([1, 0, 0], [0, 1, 0], [0, 0, 1], [1, 2, 3])
+  var calls: List<Call> = [:defer(:a, due, margin: [1, 2, 3]), :extend(:a, grace)]
+  if each(false, true) { calls.push(:restart) }
+
+  // One total rises at a time, a unit each call, and any of them may go first.
+  first = each(0..3)
+  for kind in first..first + 3 {
+    for day in 1..=8 {
+      calls.push(match kind % 3 {
+        0 => :fly(tenths: 1, cycles: 0, day: 0)
+        1 => :fly(tenths: 0, cycles: 1, day: 0)
+        else => :advance(day)
+      })
+    }
+  }
+
+  expect compare("G-ABCD", [1, 2, 3], calls).told.size == if due == [none; 3] { 0 } else { 1 }
 }
