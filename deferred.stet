@@ -89,6 +89,14 @@ pub fn Tracker.defer(
   claim @logbook.changed_only(id, old @logbook)
   claim run_action.calls.size
     == if succeeds and not due.is_ahead_of(@logbook.totals) { 1 } else { 0 }
+  claim before call_action(crossing, _) {
+    crossing == Crossing {
+      tail: old @logbook.tail,
+      step: id,
+      thresholds: due,
+      totals: old @logbook.totals,
+    }
+  }
 
   if @logbook.defer(id, due, margin) { return run_action(id, follow_up, edit @logbook) }
   @follow_ups[id] = follow_up
@@ -120,6 +128,10 @@ pub fn Tracker.add_flight(edit self, flight: Flight) -> List<Firing> fails OutOf
     run_action(id).calls.size == if (old @logbook).would_fire(id, @logbook.totals) { 1 } else { 0 }
   }
 
+  claim before call_action(crossing, _) {
+    crossing.totals.is_sum(old @logbook.totals, flight) and crossing.is_due_in(old @logbook)
+  }
+
   var firings = List<Firing>()
   fired = @logbook.add_flight(flight)
   spec after = @logbook
@@ -143,12 +155,16 @@ pub fn Tracker.add_flight(edit self, flight: Flight) -> List<Firing> fails OutOf
 // Moves the calendar on a day with no flight, so that a parked aircraft's steps fire too.
 pub fn Tracker.advance_to(edit self, day: Date) -> List<Firing> uses tasks {
   spec before = old @logbook.totals
+  spec after = Totals { ..before, day: if before.day >= day { before.day } else { day } }
 
-  claim @logbook.totals
-    == Totals { ..before, day: if before.day >= day { before.day } else { day } }
+  claim @logbook.totals == after
   claim @logbook.follows(old @logbook)
   claim every id: Text {
     run_action(id).calls.size == if (old @logbook).would_fire(id, @logbook.totals) { 1 } else { 0 }
+  }
+
+  claim before call_action(crossing, _) {
+    crossing.totals == after and crossing.is_due_in(old @logbook)
   }
 
   @add_flight(Flight { hours: 0, cycles: 0, day }) catch _ {
@@ -190,12 +206,28 @@ pub fn ground_tail(why: Str) -> FollowUp uses Grounding {
 
 fn run_action(id: Str, follow_up: FollowUp, edit logbook: Logbook) -> Firing {
   proved require logbook.steps.has(id) and logbook.steps[id].has_fired()
+  claim call_action.calls.size == 1
+  claim before call_action(crossing, _) { crossing.step == id }
 
   thresholds = logbook.steps[id].thresholds
-  follow_up(Crossing { tail: logbook.tail, step: id, thresholds, totals: logbook.totals }) catch e {
+  crossing = Crossing { tail: logbook.tail, step: id, thresholds, totals: logbook.totals }
+  call_action(crossing, follow_up) catch e {
     logbook.note_failure(id, e.reason)
     return Firing { step: id, outcome: :failed(e.reason) }
   }
 
   Firing { step: id, outcome: :done }
+}
+
+// A claim can't name the calls of a later function, so the claims name this one in its place.
+fn call_action(crossing: Crossing, follow_up: FollowUp) fails ActionFailed { follow_up(crossing) }
+
+claim never uses call_action except [run_action]
+
+// Whether this names the aircraft, a waiting step that its totals reach, and the thresholds that
+// are in force for that step.
+spec fn Crossing.is_due_in(self, logbook: Logbook) -> Bool {
+  @tail == logbook.tail
+    and logbook.would_fire(@step, @totals)
+    and @thresholds == logbook.steps[@step].thresholds
 }
