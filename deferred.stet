@@ -98,6 +98,13 @@ pub fn Tracker.defer(
     }
   }
 
+  claim if succeeds { (result is not none) == not due.is_ahead_of(@logbook.totals) }
+  claim if succeeds {
+    every run_action(_, _, _) returned firing {
+      result == firing and firing.is_recorded_in(@logbook)
+    }
+  }
+
   if @logbook.defer(id, due, margin) { return run_action(id, follow_up, edit @logbook) }
   @follow_ups[id] = follow_up
   none
@@ -132,6 +139,8 @@ pub fn Tracker.add_flight(edit self, flight: Flight) -> List<Firing> fails OutOf
     crossing.totals.is_sum(old @logbook.totals, flight) and crossing.is_due_in(old @logbook)
   }
 
+  claim if succeeds { reports_each_action(result, @logbook) }
+
   var firings = List<Firing>()
   fired = @logbook.add_flight(flight)
   spec after = @logbook
@@ -145,6 +154,18 @@ pub fn Tracker.add_flight(edit self, flight: Flight) -> List<Firing> fails OutOf
       run_action(other).calls.size == fired[..at].count(each => each == other)
     }
 
+    invariant reports_each_action(firings, @logbook)
+    invariant firings.size == at
+      and every earlier in 0..at { firings[earlier].step == fired[earlier] }
+
+    // Without this, the proof that no earlier failure is lost takes a long search.
+    invariant every other, step in old @logbook.steps {
+      fired[..at].has(other) or @logbook.steps[other].failure == step.failure
+    }
+
+    // A step is listed once, so this one's action hasn't run yet.
+    prove fired.count(each => each == id) == 1 and not fired[..at].has(id)
+    prove (old @logbook).would_fire(id, after.totals)
     follow_up = @follow_ups.swap_remove(id) else panic("each waiting step has an action")
     firings.push(run_action(id, follow_up, edit @logbook))
   }
@@ -166,6 +187,8 @@ pub fn Tracker.advance_to(edit self, day: Date) -> List<Firing> uses tasks {
   claim before call_action(crossing, _) {
     crossing.totals == after and crossing.is_due_in(old @logbook)
   }
+
+  claim reports_each_action(result, @logbook)
 
   @add_flight(Flight { hours: 0, cycles: 0, day }) catch _ {
     panic("adding nothing can't overflow")
@@ -206,8 +229,12 @@ pub fn ground_tail(why: Str) -> FollowUp uses Grounding {
 
 fn run_action(id: Str, follow_up: FollowUp, edit logbook: Logbook) -> Firing {
   proved require logbook.steps.has(id) and logbook.steps[id].has_fired()
+  proved require logbook.steps[id].failure is none
   claim call_action.calls.size == 1
   claim before call_action(crossing, _) { crossing.step == id }
+  claim result.step == id and result.is_recorded_in(logbook)
+  claim every call_action(_, _) returned _ { result.outcome == :done }
+  claim every call_action(_, _) failed problem { result.outcome == :failed(problem.reason) }
 
   thresholds = logbook.steps[id].thresholds
   crossing = Crossing { tail: logbook.tail, step: id, thresholds, totals: logbook.totals }
@@ -230,4 +257,18 @@ spec fn Crossing.is_due_in(self, logbook: Logbook) -> Bool {
   @tail == logbook.tail
     and logbook.would_fire(@step, @totals)
     and @thresholds == logbook.steps[@step].thresholds
+}
+
+spec fn Firing.is_recorded_in(self, logbook: Logbook) -> Bool {
+  logbook.steps.get(@step) is some(step) and match @outcome {
+    :done => step.failure is none
+    :failed(reason) => step.failure == reason
+  }
+}
+
+// Whether `firings` has just what `run_action` has returned, in order, and the logbook agrees.
+spec fn reports_each_action(firings: [Firing], logbook: Logbook) -> Bool {
+  run_action.calls.size == firings.size
+    and (every at, firing in firings { run_action.calls[at].result == firing })
+    and every firing in firings { firing.is_recorded_in(logbook) }
 }

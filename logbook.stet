@@ -76,6 +76,7 @@ internal fn Logbook.add_flight(edit self, flight: Flight) -> List<Text> fails Ou
   claim if fails { identical(self, old self) }
   claim if succeeds { @totals.is_sum(old @totals, flight) }
   claim @follows(old self)
+  claim every id, step in old @steps { @steps[id].failure == step.failure }
   claim if succeeds {
     every id: Text {
       result.count(each => each == id) == if (old self).would_fire(id, @totals) { 1 } else { 0 }
@@ -97,7 +98,8 @@ internal fn Logbook.add_flight(edit self, flight: Flight) -> List<Text> fails Ou
 }
 
 internal fn Logbook.note_failure(edit self, id: Str, reason: Str) {
-  require @steps.get(id) is some(step) and step.has_fired()
+  require @steps.get(id) is some(step) and step.has_fired() and step.failure is none
+  claim @steps[id].failure == reason
   claim @changed_only(id, old self)
 
   @steps[id].note_failure(reason)
@@ -105,6 +107,10 @@ internal fn Logbook.note_failure(edit self, id: Str, reason: Str) {
 
 // Returns the ids of the steps whose actions failed, which someone has to follow up by hand.
 pub fn Logbook.failed_steps(self) -> List<Text> {
+  claim every id: Text {
+    result.has(id) == (@steps.get(id) is some(step) and step.failure is not none)
+  }
+
   @steps.filter_map((id, step) => if step.failure is none { none } else { id })
 }
 
@@ -135,8 +141,8 @@ internal spec fn Logbook.is_waiting(self, id: Str) -> Bool {
   @steps.get(id) is some(step) and step.fired_at is none
 }
 
-// It's the same aircraft, no total has gone down, and no step, firing or extension has been lost or
-// changed.
+// It's the same aircraft, no total has gone down, and no step, firing, failure or extension has
+// been lost or changed.
 internal spec fn Logbook.continues(self, before: Logbook) -> Bool {
   @tail == before.tail
     and @totals.is_at_least(before.totals)

@@ -55,7 +55,7 @@ pub fn Step.is_extended(self) -> Bool { @thresholds != @original }
 // Marks the step as fired if it's due, and returns whether this call did so.
 internal fn Step.fire_if_due(edit self, totals: Totals) -> Bool {
   claim result == (old self).is_due_at(totals)
-  claim @follows(old self, totals)
+  claim @follows(old self, totals) and @failure == old @failure
 
   if @has_fired() or not @thresholds.is_crossed_by(totals) { return false }
   @fired_at = totals
@@ -77,7 +77,7 @@ internal fn Step.extend(edit self, grace: Grace) fails ExtendRefusal {
 }
 
 internal fn Step.note_failure(edit self, reason: Str) {
-  require @has_fired()
+  require @has_fired() and @failure is none
 
   @failure = reason
 }
@@ -110,10 +110,12 @@ internal spec fn Step.is_extension_of(self, before: Step, grace: Grace) -> Bool 
     and @thresholds.is_moved(@original, grace)
 }
 
-// What no change to a logbook may undo: the directive's terms, a firing and an extension.
+// What no change to a logbook may undo: the directive's terms, a firing, a failure and an
+// extension.
 internal spec fn Step.continues(self, before: Step) -> Bool {
   @has_same_terms(before)
     and (if before.fired_at is not none { @fired_at == before.fired_at })
+    and (if before.failure is not none { @failure == before.failure })
     and (if before.fired_at is not none or before.thresholds != before.original {
       @thresholds == before.thresholds
     })
