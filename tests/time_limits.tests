@@ -1,0 +1,66 @@
+// Runs the work-order and grounding actions against systems that are slow, on simulated time.
+
+import deferred { Crossing, Firing, Grounding, Outcome, Thresholds, Totals, Tracker, WorkOrders }
+import runs
+import sim
+import ../helpers { date }
+
+type SlowSystem { delay: Duration }
+
+SlowSystem is WorkOrders {
+  fn open(self, _crossing: Crossing, _task: Str) -> WorkOrders.open {
+    Sim.delay(@delay.ms())
+    :opened
+  }
+}
+
+SlowSystem is Grounding {
+  fn ground(self, _crossing: Crossing, _why: Str) -> Grounding.ground {
+    Sim.delay(@delay.ms())
+    :grounded
+  }
+}
+
+const no_order: Outcome = :failed("no clear answer, so the work order may or may not be open")
+const no_grounding: Outcome = :failed("no clear answer, so the tail may or may not be grounded")
+
+// Makes some work orders and then a grounding come due together. Returns how each ended, and how
+// long that took.
+fn fire(
+  orders: Int,
+  orders_delay: Duration,
+  grounding_delay: Duration,
+) -> (List<Outcome>, Duration) {
+  sim.set_max_delay(0ms)
+  with WorkOrders = SlowSystem { delay: orders_delay },
+      Grounding = SlowSystem { delay: grounding_delay } {
+    runs.keeping(() => {
+      var tracker = Tracker.new("N101", Totals { hours: 0, cycles: 0, day: date("2027-01-07") })
+      due = Thresholds { day: date("2027-02-01") }
+      for number in 0..orders {
+        _ = tracker.defer("inspect {number}", due, deferred.open_work_order("Inspect the spar"))
+      }
+
+      _ = tracker.defer("replace", due, deferred.ground_tail("The spar is time-expired"))
+      start = Clock.monotonic()
+      firings = tracker.advance_to(date("2027-02-01"))
+      expect tracker.logbook.failed_steps()
+        == firings.filter(firing => firing.outcome != :done).map(firing => firing.step)
+      (firings.map(firing => firing.outcome), Clock.monotonic() - start)
+    })
+  }
+}
+
+test "an answer just inside 30 seconds counts" {
+  expect fire(1, 29_999ms, 29_999ms) == ([:done, :done], 59_998ms)
+}
+
+test "a work-order system that hangs holds up a grounding for 30 seconds an order" {
+  hang = each(30_001ms, 100h)
+  expect fire(1, hang, 0s) == ([no_order, :done], 30s)
+  expect fire(2, hang, 0s) == ([no_order, no_order, :done], 60s)
+}
+
+test "a grounding system that hangs is given up on after 30 seconds" {
+  expect fire(1, 0s, each(30_001ms, 100h)) == ([:done, no_grounding], 30s)
+}
