@@ -207,22 +207,34 @@ pub port Grounding {
 
 // Returns an action that opens a work order for `task`.
 pub fn open_work_order(task: Str) -> FollowUp uses WorkOrders {
-  crossing => match WorkOrders.open(crossing, task) {
-    :opened => {}
-    :not_opened(reason) => fail ActionFailed { reason }
-    :timed_out | :canceled | :malformed | :cut_short(_) => fail ActionFailed {
-      reason: "no clear answer, so the work order may or may not be open",
+  crossing => {
+    claim WorkOrders.open.calls.size == 1
+    claim before WorkOrders.open(told, asked) { told == crossing and asked == task }
+    claim succeeds == WorkOrders.open returned :opened
+
+    match WorkOrders.open(crossing, task) {
+      :opened => {}
+      :not_opened(reason) => fail ActionFailed { reason }
+      :timed_out | :canceled | :malformed | :cut_short(_) => fail ActionFailed {
+        reason: "no clear answer, so the work order may or may not be open",
+      }
     }
   }
 }
 
 // Returns an action that grounds the tail.
 pub fn ground_tail(why: Str) -> FollowUp uses Grounding {
-  crossing => match Grounding.ground(crossing, why) {
-    :grounded => {}
-    :not_grounded(reason) => fail ActionFailed { reason }
-    :timed_out | :canceled | :malformed | :cut_short(_) => fail ActionFailed {
-      reason: "no clear answer, so the tail may or may not be grounded",
+  crossing => {
+    claim Grounding.ground.calls.size == 1
+    claim before Grounding.ground(told, asked) { told == crossing and asked == why }
+    claim succeeds == Grounding.ground returned :grounded
+
+    match Grounding.ground(crossing, why) {
+      :grounded => {}
+      :not_grounded(reason) => fail ActionFailed { reason }
+      :timed_out | :canceled | :malformed | :cut_short(_) => fail ActionFailed {
+        reason: "no clear answer, so the tail may or may not be grounded",
+      }
     }
   }
 }
