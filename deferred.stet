@@ -229,7 +229,8 @@ pub fn ground_tail(why: Str) -> FollowUp uses Grounding {
     claim before Grounding.ground(told, asked) { told == crossing and asked == why }
     claim succeeds == Grounding.ground returned :grounded
 
-    match Grounding.ground(crossing, why) {
+    // An earlier action may have used up the caller's deadline, and this one gets no second try.
+    match as_cleanup(() => Grounding.ground(crossing, why)) {
       :grounded => {}
       :not_grounded(reason) => fail ActionFailed { reason }
       :timed_out | :canceled | :malformed | :cut_short(_) => fail ActionFailed {

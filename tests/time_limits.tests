@@ -3,6 +3,7 @@
 import deferred { Crossing, Firing, Grounding, Outcome, Thresholds, Totals, Tracker, WorkOrders }
 import runs
 import sim
+import tasks
 import ../helpers { date }
 
 type SlowSystem { delay: Duration }
@@ -63,4 +64,12 @@ test "a work-order system that hangs holds up a grounding for 30 seconds an orde
 
 test "a grounding system that hangs is given up on after 30 seconds" {
   expect fire(1, 0s, each(30_001ms, 100h)) == ([:done, no_grounding], 30s)
+}
+
+test "a grounding is still sent when a work order has used up the caller's deadline" {
+  expect tasks.limit_waits(10s, () => fire(2, 100h, 1s)) == ([no_order, no_order, :done], 11s)
+}
+
+test "a grounding that hangs keeps its caller 5 seconds past its deadline, and no longer" {
+  expect tasks.limit_waits(10s, () => fire(1, 100h, 100h)) == ([no_order, no_grounding], 15s)
 }
