@@ -25,6 +25,15 @@ pub type Logbook {
 // Reading tests the claims above and Step's, so a saved logbook that breaks one is rejected.
 pub Logbook is Json
 
+// No logbook is rejected or changed by being saved and read again.
+pub proof fn reads_back(logbook: Logbook) {
+  claim if json.encode(logbook) returns saved and json.try_decode<Logbook>(saved) returns again {
+    identical(again, some(logbook))
+  }
+
+  proof maps_go_by_entries()
+}
+
 pub type DeferRefusal = duplicate_id | no_threshold
 
 DeferRefusal is Shown {

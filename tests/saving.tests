@@ -82,3 +82,17 @@ test "a step can't have fired at totals that the aircraft hasn't reached" {
   expect saved.contains(totals)
   expect json.decode<Logbook>(saved.replace(totals, behind)) fails json.Error { .. }
 }
+
+test "the largest totals, the first and last dates, and odd names read back" {
+  runs.keeping(() => {
+    most = Int.max_value()
+    hours = deferred.Hours.units(most)
+    name = each("", "\"é\"\n\\")
+    var tracker = Tracker.new(name, Totals { hours, cycles: most - 1, day: date("0000-01-01") })
+    due = Thresholds { cycles: most, day: date("9999-12-31") }
+    _ = tracker.defer(name, due, _ => {}, Grace { hours, cycles: most, days: 1 << 56 })
+    again = json.decode<Logbook>(json.encode(tracker.logbook))
+    expect again.tail == name and again.totals == tracker.logbook.totals
+    expect again.steps == tracker.logbook.steps
+  })
+}
