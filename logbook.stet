@@ -92,6 +92,11 @@ internal fn Logbook.add_flight(edit self, flight: Flight) -> List<Text> fails Ou
     }
   }
 
+  // They're listed in the order that they were deferred.
+  claim if succeeds {
+    result == (old @steps).keys().filter(id => (old self).would_fire(id, @totals))
+  }
+
   @totals = @totals.plus(flight)
   var fired = List<Text>()
   for id, edit step in @steps {
@@ -133,7 +138,7 @@ internal spec fn Logbook.has_new_step(self, id: Str, due: Thresholds, margin: Gr
     and step.original == due
     and step.margin == margin
     and step.thresholds == due
-    and step.has_fired() == not due.is_ahead_of(@totals)
+    and step.fired_at == if due.is_ahead_of(@totals) { none } else { some(@totals) }
 }
 
 // Whether these are the steps that there were before, with just the ones that are now due fired.
