@@ -1,4 +1,6 @@
-import deferred { Firing, Grace, Logbook, Thresholds, Totals, Tracker, WorkOrders }
+import deferred {
+  ActionFailed, Firing, Flight, FollowUp, Grace, Logbook, Thresholds, Totals, Tracker, WorkOrders,
+}
 import json
 import runs
 import ../helpers { date }
@@ -94,5 +96,39 @@ test "the largest totals, the first and last dates, and odd names read back" {
     again = json.decode<Logbook>(json.encode(tracker.logbook))
     expect again.tail == name and again.totals == tracker.logbook.totals
     expect again.steps == tracker.logbook.steps
+  })
+}
+
+// Fails with the id that it was made for, so a step that runs another's action shows.
+fn signed_action(id: Str) -> FollowUp { _ => fail ActionFailed { reason: id } }
+
+test "each of many steps runs its own action, with or without a restart" {
+  is_restarted = each(false, true)
+  runs.keeping(() => {
+    day = date("2027-01-07")
+    var tracker = Tracker.new("N101", Totals { hours: 0, cycles: 0, day })
+
+    // Some ids differ only in case or spacing, and the steps come due out of order.
+    var ids: List<Text> = ["AD-27-01 (h)", "ad-27-01 (h)", "AD-27-01 (h) ", "AD-27-01(h)", ""]
+    for number in 0..40 { ids.push("AD-27-02 repeat {number}") }
+    due_at = List.filled_by(ids.size, at => 1 + at * 7 % 10)
+    for at, id in ids {
+      expect tracker.defer(id, Thresholds { cycles: due_at[at] }, signed_action(id)) is none
+    }
+
+    for cycles in 1..=10 {
+      if is_restarted {
+        tracker = Tracker.restore(json.decode<Logbook>(json.encode(tracker.logbook)), signed_action)
+      }
+
+      var expected = List<Firing>()
+      for at, id in ids {
+        if due_at[at] == cycles { expected.push(Firing { step: id, outcome: :failed(id) }) }
+      }
+
+      expect tracker.add_flight(Flight { hours: 1, cycles: 1, day }) == expected
+    }
+
+    expect tracker.logbook.failed_steps() == ids
   })
 }
