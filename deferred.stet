@@ -84,6 +84,7 @@ pub fn Tracker.defer(
   margin: Grace = Grace {},
 ) -> Firing? fails DeferRefusal uses tasks {
   claim fails == ((old @logbook.steps).has(id) or due == Thresholds {})
+  claim (fails :duplicate_id) == (old @logbook.steps).has(id)
   claim if fails { identical(@logbook, old @logbook) }
   claim if succeeds { @logbook.has_new_step(id, due, margin) }
   claim @logbook.changed_only(id, old @logbook)
@@ -119,6 +120,21 @@ pub fn Tracker.extend(edit self, id: Str, grace: Grace) fails ExtendRefusal {
   }
 
   claim @logbook.changed_only(id, old @logbook)
+
+  // The reason that a planner is given is true.
+  claim match (old @logbook.steps).get(id) {
+    none => fails :unknown_step
+    some(step) => not (fails :unknown_step)
+      and (if fails :already_fired { step.fired_at is not none })
+      and (if fails :already_extended { step.thresholds != step.original })
+      and (if fails :beyond_margin {
+        grace.hours > step.margin.hours
+          or grace.cycles > step.margin.cycles
+          or grace.days > step.margin.days
+      })
+      and (if fails :moves_nothing { step.original.is_moved(step.original, grace) })
+      and (if fails :out_of_range { not step.original.has_room_for(grace) })
+  }
 
   @logbook.extend(id, grace)
 }
