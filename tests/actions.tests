@@ -51,3 +51,11 @@ test "whatever fails, each action is tried once, and is only called done if it w
   expect firings[0].outcome != :done or WorkOrders.opened.size == 1
   expect firings[1].outcome != :done or Grounding.grounded.size == 1
 }
+
+// An importer's test of "only once" relies on this.
+test "the fakes keep a request that's made twice" {
+  _ = fire_both()
+  _ = fire_both()
+  expect WorkOrders.opened.map(order => order.step) == ["inspect", "inspect"]
+  expect Grounding.grounded.map(tail => tail.step) == ["replace", "replace"]
+}
