@@ -1,6 +1,6 @@
 #!/bin/sh
 # The proofs are about one tracker's calls. This checks that an importer can't go around those, by
-# copying a tracker or by changing its logbook.
+# copying a tracker, interrupting a call or changing its logbook.
 set -eu
 
 program=tmp/misuse.stet
@@ -12,6 +12,7 @@ check() {
   cat > "$program" <<END
 import deferred { Flight, Grace, Thresholds, Totals, Tracker }
 import runs
+import tasks
 import time { Date }
 
 fn main() {
@@ -40,6 +41,11 @@ check 'tracker.extend("a", Grace { hours: 1 })'
 
 # A second tracker would run the action again.
 refused unmet-trait 'var twin = copy tracker; _ = twin.add_flight(flight)'
+
+# While a flight's actions run, some steps have fired and are still waiting for their turn. Another
+# task mustn't see the tracker then, and nor must code that carries on after an action's panic.
+refused edit-overlap '_ = tasks.all(() => tracker.add_flight(flight), () => tracker.advance_to(day))'
+refused capture-edited '_ = tasks.isolated(() => tracker.advance_to(day))'
 
 # A changed logbook could be restored, with a step fired and its action never run.
 book='var book = copy tracker.logbook'
