@@ -182,8 +182,12 @@ pub fn Tracker.add_flight(edit self, flight: Flight) -> List<Firing> fails OutOf
     // A step is listed once, so this one's action hasn't run yet.
     prove fired.count(each => each == id) == 1 and not fired[..at].has(id)
     prove (old @logbook).would_fire(id, after.totals)
+    prove (old @logbook.steps)[id].failure is none and @logbook.steps[id].failure is none
     follow_up = @follow_ups.swap_remove(id) else panic("each waiting step has an action")
     firings.push(run_action(id, follow_up, edit @logbook))
+
+    // Noting a failure is the only change, and saying so spares the prover a long search.
+    prove @logbook.steps[id].follows((old @logbook.steps)[id], after.totals)
   }
 
   firings
@@ -261,6 +265,8 @@ fn run_action(id: Str, follow_up: FollowUp, edit logbook: Logbook) -> Firing {
   proved require logbook.steps[id].failure is none
   claim call_action.calls.size == 1
   claim before call_action(crossing, _) { crossing.step == id }
+  claim logbook.changed_only(id, old logbook)
+    and logbook.steps[id].continues((old logbook.steps)[id])
   claim result.step == id and result.is_recorded_in(logbook)
   claim every call_action(_, _) returned _ { result.outcome == :done }
   claim every call_action(_, _) failed problem { result.outcome == :failed(problem.reason) }
