@@ -4,6 +4,7 @@
 - **Is a threshold crossed when it's reached, or only when it's passed?** Here, when it's reached: a step that's due at 600 hours fires at 600.0, and one that's due on a date fires on that date. That's the earlier reading, and so the safer one.
 - **What if a follow-up fails,** as when the work-order system is down? The spec says "only once", so the step counts as fired and its action isn't run again. The failure is returned, and stays on the step for a planner to act on.
 - **May a step be extended after its threshold was crossed?** No. Its action has fired, and the spec says that it's never due again.
+- **Should a grounding go ahead of work orders that come due with it?** Here, actions run in the order that they were deferred, so a grounding can wait 30 seconds for each work order that hangs before it.
 
 ## Rules that must always hold
 1. Adding a flight never lowers the aircraft's hours or cycles, and the calendar never goes back.
@@ -12,11 +13,12 @@
 4. A step is extended at most once.
 5. An extended threshold is never more than the original plus the directive's margin.
 6. A call that's refused changes nothing.
+7. An action's failure is never lost: it's returned, and stays on its step.
 
 ## Other rules
 - An extension is judged by the flights and days that the tracker has been given. A flight that's logged after it counts against the extended thresholds, whenever it was flown.
 - Grace for a kind of threshold that a step doesn't have is ignored, as long as it's within the margin. An extension that would move nothing is refused, and doesn't use up the step's one extension.
 - Months that end in a shorter month end on its last day, so twelve months after 29 February is 28 February.
-- The work-order and grounding ports have 30 seconds to answer. After that the action has failed, and its reason says that the request may still have gone through. Actions run one at a time, so each one that hangs holds up the rest for that long.
+- The work-order and grounding ports have 30 seconds to answer. After that the action has failed, and its reason says that the request may still have gone through.
 - If the caller's own deadline passes, or its task is canceled, the work orders that are left fail. A grounding is still sent, and has until 5 seconds after that to be answered.
 - Hours or cycles that don't fit in 64 bits, and dates after the year 9999, are refused.

@@ -53,18 +53,31 @@ A `Tracker` is for one aircraft. It holds code, so it lives inside a call of `ru
 **Fakes.** A test that says `with deferred` gets a fake of each port. It can read `WorkOrders.opened` and `Grounding.grounded`, and set either's `refusal` to make it refuse.
 
 ## What's proved
+- A new tracker has the tail and totals that it was given, and no steps. Its tail never changes.
+- `Thresholds.after` turns each interval that's given, even one of 0, into a threshold exactly that long after the first action, and adds no others. It's refused just when one would be out of range.
 - A flight adds exactly its hours and cycles. No call lowers either total, or turns the calendar back.
-- A step fires in the call that first reaches any of its thresholds, and not before. Every waiting step has an action, and that call hands it on to be run exactly once.
+- A step fires in the call that first reaches any of its thresholds, and not before. Every waiting step has an action, and that call runs an action for it exactly once.
+- An action is told the aircraft's tail and new totals, its step's id, and the thresholds in force, which are the extended ones after an extension.
+- The call returns how each action ended. A failure's reason is kept on its step, no later call changes it, and `failed_steps` lists each step that has one.
 - A step that has fired stays fired, and its action is gone.
 - A step is extended at most once, by exactly the grace that was granted. No threshold is ever earlier than the original, or later than the original plus the margin.
 - An extension is accepted exactly when the step is waiting and unextended, and the grace is within the margin, moves a threshold and stays in range.
-- A call that's refused leaves the logbook as it was.
-- A tracker is restored with just the logbook that it was given.
+- A call that's refused leaves the logbook as it was. The reason that `defer` or `extend` gives is true.
+- `open_work_order` and `ground_tail` each ask their port once, with the crossing and the text that they were given, and succeed just when it says yes.
+- Every logbook reads back unchanged from its JSON, and a tracker is restored with just the logbook that it was given.
+
+**Where the proofs stop.** They're about one tracker, and about calls that return and aren't canceled. They don't see what your own actions and providers do, or whether you saved the latest logbook. Those that involve an action are proved for the actions that this package and its demo pass. The calendar's arithmetic is that of Stet's `time`. If an action panics or never ends, the ones after it don't run.
 
 ## What's only tested
-- The last few lines that call the action: that it's the one stored with that step, what it's told, the order of actions, and how their outcomes are reported. These are compared with a model, on generated calls and restarts.
-- `Thresholds.after`, the JSON format, and the fakes.
-- The work-order and grounding actions, with simulated lost and late calls.
+- The one line that calls an action. The proofs count and read the calls of `call_action`, which holds it.
+- That the action which runs is the one that was stored with its step, or that `restore` was given for its id, and that `restore` accepts every logbook.
+- That actions run in the order that they were deferred. It's only proved that a flight picks its steps in the logbook's order.
+- The ports' 30 seconds, and that a grounding is still sent after the caller's deadline, on simulated time. Lost and late calls are simulated too.
+- That an importer can't copy a tracker, use it from two tasks or change its logbook. The compiler refuses each, and test/misuse.sh checks that it still does.
+- The names and layout of the JSON, and the fakes.
 - Size: test/lifetime.stet flies 100,000 flights past 2,000 steps in about a second. Each flight looks at every step.
 
-Reading a logbook checks it at run time, and rejects one with a step that's beyond its margin, that fired early, or that's due and hasn't fired.
+The tracker is also compared with a model, on generated calls and restarts, and on each way to extend a step and then reach it. That covers which actions run, their order, what they're told, and every step's record.
+
+## What's checked at run time
+Reading a logbook rejects one with a step that's beyond its margin, that's due and hasn't fired, or that fired early: short of its thresholds, or at totals that the aircraft hasn't reached. It can't notice an edit that leaves a possible logbook, such as a step or an extension that was taken out.
