@@ -5,6 +5,7 @@ pub module
 
 must only panic explicitly
 
+import tasks
 import time { Date }
 import ./logbook
 import ./step
@@ -45,6 +46,10 @@ pub unique type Tracker { pub readonly logbook: Logbook, follow_ups: Map<Text, F
   // Every waiting step has an action, and a step that has fired has none left to run.
   claim every id: Text { @follow_ups.has(id) == @logbook.is_waiting(id) }
   claim every method { @logbook.continues(old @logbook) }
+  // An action gets one try, so no call spends that without first finding that it has time.
+  claim every pub method {
+    before run_action(_, _, _) { is_out_of_time returned false }
+  }
 
 // A step that a call fired, and how its action ended.
 pub data Firing { step: Text, outcome: Outcome }
@@ -285,6 +290,10 @@ fn run_action(id: Str, follow_up: FollowUp, edit logbook: Logbook) -> Firing {
 fn call_action(crossing: Crossing, follow_up: FollowUp) fails ActionFailed { follow_up(crossing) }
 
 claim never uses call_action except [run_action]
+
+// Whether this task has been canceled or is past its deadline, so that its requests aren't sent.
+// A claim can't name the calls of `tasks.is_canceled` either.
+fn is_out_of_time() -> Bool { tasks.is_canceled() }
 
 // Whether this names the aircraft, a waiting step that its totals reach, and the thresholds that
 // are in force for that step.

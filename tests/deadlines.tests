@@ -1,6 +1,10 @@
 // Calls a tracker from a task that has been canceled or is past its deadline, on simulated time.
 
-import deferred { Crossing, Flight, FollowUp, Grounding, Logbook, Thresholds, Totals, Tracker }
+import deferred {
+  ActionFailed, Crossing, Flight, FollowUp, Grounding, Logbook, Thresholds, Totals, Tracker,
+  WorkOrders,
+}
+import json
 import runs
 import sim
 import tasks
@@ -27,7 +31,14 @@ SteadySystem is Grounding {
   }
 }
 
-with Inbox = FakeInbox {}, Grounding = SteadySystem {}
+SteadySystem is WorkOrders {
+  fn open(self, crossing: Crossing, _task: Str) -> WorkOrders.open {
+    Inbox.receive(crossing)
+    if tasks.sleep(2s) is :woke { :opened } else { :canceled }
+  }
+}
+
+with Inbox = FakeInbox {}, Grounding = SteadySystem {}, WorkOrders = SteadySystem {}
 
 const start = Totals { hours: 0, cycles: 0, day: date("2027-01-07") }
 const flight = Flight { hours: 1, cycles: 1, day: date("2027-01-08") }
@@ -59,4 +70,94 @@ test "a job that runs out of time partway through a fleet loses no grounding" {
   log_flights(edit fleet)
   expect Inbox.received.map(crossing => crossing.tail) == tails
   expect fleet.all(logbook => logbook.failed_steps().is_empty())
+}
+
+type Call = defer | add_flight | advance_to
+type Action = work_order | grounding | own
+type Stop = deadline | cancel
+
+fn page(crossing: Crossing) {
+  if tasks.sleep(1s) is not :woke { fail ActionFailed { reason: "no time" } }
+  Inbox.receive(crossing)
+}
+
+fn follow_up(action: Action) -> FollowUp {
+  match action {
+    :work_order => deferred.open_work_order("Inspect the spar")
+    :grounding => ground("replace")
+    :own => page
+  }
+}
+
+// Runs `f` in a task that was stopped this long ago.
+fn run_late(stop: Stop, lateness: Duration, f: fn()) {
+  match stop {
+    :deadline => tasks.limit_waits(1s, () => after_the_stop(lateness, f))
+    :cancel => tasks.cancel_when(() => after_the_stop(lateness, f), () => { _ = tasks.sleep(1s) })
+  }
+}
+
+fn after_the_stop(lateness: Duration, f: fn()) {
+  expect tasks.sleep(1h) is not :woke
+  _ = tasks.uncanceled(1h, () => tasks.sleep(lateness))
+  f()
+}
+
+// Returns a tracker that's ready for the call, which then makes a step due or falls a day short.
+fn tracker_for(call: Call, action: Action, is_due: Bool) -> Tracker {
+  var tracker = Tracker.new("N101", start)
+  if call != :defer {
+    day = if is_due { flight.day } else { date("2027-01-09") }
+    _ = tracker.defer("step", Thresholds { day }, follow_up(action))
+  }
+
+  tracker
+}
+
+fn is_accepted(edit tracker: Tracker, call: Call, action: Action, is_due: Bool) -> Bool {
+  {
+    match call {
+      :defer => {
+        day = if is_due { start.day } else { flight.day }
+        _ = tracker.defer("step", Thresholds { day }, follow_up(action))
+      }
+      :add_flight => _ = tracker.add_flight(flight)
+      :advance_to => _ = tracker.advance_to(flight.day)
+    }
+  } catch _ {
+    return false
+  }
+
+  true
+}
+
+test "a call that begins too late uses up no step, and works when it's made again" {
+  (call, action, stop) = (each(Call.all), each(Action.all), each(Stop.all))
+  lateness = each(0s, 4s, 6s, 10m)
+  runs.keeping(() => {
+    var tracker = tracker_for(call, action, is_due: true)
+    before = json.encode(tracker.logbook)
+    run_late(stop, lateness, () => {
+      expect not is_accepted(edit tracker, call, action, is_due: true)
+    })
+
+    expect json.encode(tracker.logbook) == before and Inbox.received.is_empty()
+    expect is_accepted(edit tracker, call, action, is_due: true)
+    expect Inbox.received.map(crossing => crossing.step) == ["step"]
+    expect tracker.logbook.failed_steps().is_empty()
+  })
+}
+
+test "a late call that makes no step due does what a timely one does" {
+  (call, stop) = (each(Call.all), each(Stop.all))
+  runs.keeping(() => {
+    var late = tracker_for(call, :grounding, is_due: false)
+    var timely = tracker_for(call, :grounding, is_due: false)
+    run_late(stop, 6s, () => {
+      expect is_accepted(edit late, call, :grounding, is_due: false)
+    })
+
+    expect is_accepted(edit timely, call, :grounding, is_due: false)
+    expect json.encode(late.logbook) == json.encode(timely.logbook)
+  })
 }
