@@ -14,11 +14,12 @@
 5. An extended threshold is never more than the original plus the directive's margin.
 6. A call that's refused changes nothing.
 7. An action's failure is never lost: it's returned, and stays on its step.
+8. A call that begins after its task was canceled, or past its deadline, uses up no step.
 
 ## Other rules
 - An extension is judged by the flights and days that the tracker has been given. A flight that's logged after it counts against the extended thresholds, whenever it was flown.
 - Grace for a kind of threshold that a step doesn't have is ignored, as long as it's within the margin. An extension that would move nothing is refused, and doesn't use up the step's one extension.
 - Months that end in a shorter month end on its last day, so twelve months after 29 February is 28 February.
 - The work-order and grounding ports have 30 seconds to answer. After that the action has failed, and its reason says that the request may still have gone through.
-- If the caller's own deadline passes, or its task is canceled, the work orders that are left fail. A grounding is still sent, and has until 5 seconds after that to be answered.
+- If the caller's own deadline passes during a call, or its task is canceled then, the work orders that are left fail unsent. The groundings that are left share 5 more seconds, and any whose turn comes after those fails unsent too.
 - Hours or cycles that don't fit in 64 bits, and dates after the year 9999, are refused.

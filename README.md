@@ -48,6 +48,8 @@ A `Tracker` is for one aircraft. It holds code, so it lives inside a call of `ru
 
 **An action that fails isn't run again.** `defer`, `add_flight` and `advance_to` return how each action ended, and `logbook.failed_steps()` lists those that someone has to follow up by hand.
 
+**Deadlines.** If your task is already canceled or past its deadline, a call that would fire a step fails with `OutOfTime` and changes nothing. Make that call again later, with the same flight, step or day.
+
 **Saving.** Save the logbook after each call, and keep one tracker for an aircraft at a time. A tracker that's restored from an older logbook, as after a crash between an action and the save, runs that action again. So have your providers ignore a repeat of a crossing's `tail` and `step`.
 
 **Fakes.** A test that says `with deferred` gets a fake of each port. It can read `WorkOrders.opened` and `Grounding.grounded`, and set either's `refusal` to make it refuse.
@@ -63,6 +65,7 @@ A `Tracker` is for one aircraft. It holds code, so it lives inside a call of `ru
 - A step is extended at most once, by exactly the grace that was granted. No threshold is ever earlier than the original, or later than the original plus the margin.
 - An extension is accepted exactly when the step is waiting and unextended, and the grace is within the margin, moves a threshold and stays in range.
 - A call that's refused leaves the logbook as it was. The reason that `defer` or `extend` gives is true.
+- No action runs until its call has checked that the task has time. `OutOfTime` is the answer just when that check fails and a step would have fired.
 - `open_work_order` and `ground_tail` each ask their port once, with the crossing and the text that they were given, and succeed just when it says yes.
 - Every logbook reads back unchanged from its JSON, and a tracker is restored with just the logbook that it was given.
 
@@ -72,7 +75,7 @@ A `Tracker` is for one aircraft. It holds code, so it lives inside a call of `ru
 - The one line that calls an action. The proofs count and read the calls of `call_action`, which holds it.
 - That the action which runs is the one that was stored with its step, or that `restore` was given for its id, and that `restore` accepts every logbook.
 - That actions run in the order that they were deferred. It's only proved that a flight picks its steps in the logbook's order.
-- The ports' 30 seconds, and that a grounding is still sent after the caller's deadline, on simulated time. Lost and late calls are simulated too.
+- The ports' 30 seconds, that the check for time notices a cancel or a deadline, and that a grounding is still sent when the deadline passes during a call. All are on simulated time. Lost and late calls are simulated too.
 - That an importer can't copy a tracker, use it from two tasks or change its logbook. The compiler refuses each, and test/misuse.sh checks that it still does.
 - The names and layout of the JSON, and the fakes.
 - Size: test/lifetime.stet flies 100,000 flights past 2,000 steps in about a second. Each flight looks at every step.

@@ -40,6 +40,16 @@ ActionFailed is Shown {
   fn text(self) -> Text { "the follow-up failed: {@reason}" }
 }
 
+// A call would have fired a step, but its task had been canceled or was past its deadline, so the
+// action couldn't have been sent. Nothing has changed, and the call has to be made again.
+pub data OutOfTime {}
+
+OutOfTime is Shown {
+  fn text(self) -> Text {
+    "there was no time left to run a follow-up, so nothing was changed"
+  }
+}
+
 // One aircraft's steps and their actions. It holds later functions, so it lives inside a scope such
 // as `runs.keeping`. It's unique because a copy would run each action a second time.
 pub unique type Tracker { pub readonly logbook: Logbook, follow_ups: Map<Text, FollowUp> }
@@ -87,8 +97,12 @@ pub fn Tracker.defer(
   due: Thresholds,
   take follow_up: FollowUp,
   margin: Grace = Grace {},
-) -> Firing? fails DeferRefusal uses tasks {
-  claim fails == ((old @logbook.steps).has(id) or due == Thresholds {})
+) -> Firing? fails DeferRefusal | OutOfTime uses tasks {
+  spec is_new = not (old @logbook.steps).has(id)
+  spec is_overdue = not due.is_ahead_of(old @logbook.totals)
+
+  claim fails == (not is_new or due == Thresholds {} or (fails OutOfTime {}))
+  claim (fails OutOfTime {}) == (is_new and is_overdue and is_out_of_time returned true)
   claim (fails :duplicate_id) == (old @logbook.steps).has(id)
   claim if fails { identical(@logbook, old @logbook) }
   claim if succeeds { @logbook.has_new_step(id, due, margin) }
@@ -109,6 +123,10 @@ pub fn Tracker.defer(
     every run_action(_, _, _) returned firing {
       result == firing and firing.is_recorded_in(@logbook)
     }
+  }
+
+  if is_out_of_time() and due.is_crossed_by(@logbook.totals) and not @logbook.steps.has(id) {
+    fail OutOfTime {}
   }
 
   if @logbook.defer(id, due, margin) { return run_action(id, follow_up, edit @logbook) }
@@ -147,8 +165,15 @@ pub fn Tracker.extend(edit self, id: Str, grace: Grace) fails ExtendRefusal {
 // Adds a flight, and runs the action of each step that it makes due. An action that fails doesn't
 // hold up the others, and doesn't fail this call, since a caller who tried again would count the
 // flight twice.
-pub fn Tracker.add_flight(edit self, flight: Flight) -> List<Firing> fails OutOfRange uses tasks {
-  claim fails == not (old @logbook.totals).has_room_for(flight)
+pub fn Tracker.add_flight(edit self, flight: Flight) -> List<Firing> fails OutOfRange | OutOfTime
+    uses tasks {
+  spec has_room = (old @logbook.totals).has_room_for(flight)
+
+  claim (fails OutOfRange {}) == not has_room
+  claim (fails OutOfTime {})
+    == (has_room
+      and is_out_of_time returned true
+      and (old @logbook).would_fire_any((old @logbook.totals).plus(flight)))
   claim if fails { identical(@logbook, old @logbook) }
   claim if succeeds { @logbook.totals.is_sum(old @logbook.totals, flight) }
   claim @logbook.follows(old @logbook)
@@ -161,6 +186,10 @@ pub fn Tracker.add_flight(edit self, flight: Flight) -> List<Firing> fails OutOf
   }
 
   claim if succeeds { reports_each_action(result, @logbook) }
+
+  if is_out_of_time() and @logbook.would_fire_any(@logbook.totals.plus(flight)) {
+    fail OutOfTime {}
+  }
 
   var firings = List<Firing>()
   fired = @logbook.add_flight(flight)
@@ -189,7 +218,13 @@ pub fn Tracker.add_flight(edit self, flight: Flight) -> List<Firing> fails OutOf
     prove (old @logbook).would_fire(id, after.totals)
     prove (old @logbook.steps)[id].failure is none and @logbook.steps[id].failure is none
     follow_up = @follow_ups.swap_remove(id) else panic("each waiting step has an action")
+    prove run_action.calls.size == at
     firings.push(run_action(id, follow_up, edit @logbook))
+    prove run_action.calls.size == at + 1 and firings.size == at + 1
+    prove run_action.calls[at].result == firings[at]
+    prove every index in 0..at { run_action.calls[index].result == firings[index] }
+    prove every index in 0..at { firings[index].step != id }
+    prove every firing in firings { firing.is_recorded_in(@logbook) }
 
     // Noting a failure is the only change, and saying so spares the prover a long search.
     prove @logbook.steps[id].follows((old @logbook.steps)[id], after.totals)
@@ -199,11 +234,12 @@ pub fn Tracker.add_flight(edit self, flight: Flight) -> List<Firing> fails OutOf
 }
 
 // Moves the calendar on a day with no flight, so that a parked aircraft's steps fire too.
-pub fn Tracker.advance_to(edit self, day: Date) -> List<Firing> uses tasks {
+pub fn Tracker.advance_to(edit self, day: Date) -> List<Firing> fails OutOfTime uses tasks {
   spec before = old @logbook.totals
   spec after = Totals { ..before, day: if before.day >= day { before.day } else { day } }
 
-  claim @logbook.totals == after
+  claim fails == (is_out_of_time returned true and (old @logbook).would_fire_any(after))
+  claim if succeeds { @logbook.totals == after } else { identical(@logbook, old @logbook) }
   claim @logbook.follows(old @logbook)
   claim every id: Text {
     run_action(id).calls.size == if (old @logbook).would_fire(id, @logbook.totals) { 1 } else { 0 }
@@ -213,9 +249,9 @@ pub fn Tracker.advance_to(edit self, day: Date) -> List<Firing> uses tasks {
     crossing.totals == after and crossing.is_due_in(old @logbook)
   }
 
-  claim reports_each_action(result, @logbook)
+  claim if succeeds { reports_each_action(result, @logbook) }
 
-  @add_flight(Flight { hours: 0, cycles: 0, day }) catch _ {
+  @add_flight(Flight { hours: 0, cycles: 0, day }) catch OutOfRange {} {
     panic("adding nothing can't overflow")
   }
 }

@@ -111,6 +111,12 @@ internal fn Logbook.add_flight(edit self, flight: Flight) -> List<Text> fails Ou
   fired
 }
 
+internal fn Logbook.would_fire_any(self, totals: Totals) -> Bool {
+  claim result == any id: Text { @would_fire(id, totals) }
+
+  @steps.any((_, step) => not step.has_fired() and step.thresholds.is_crossed_by(totals))
+}
+
 internal fn Logbook.note_failure(edit self, id: Str, reason: Str) {
   require @steps.get(id) is some(step) and step.has_fired() and step.failure is none
   claim @steps[id].failure == reason
