@@ -219,12 +219,14 @@ pub fn Tracker.add_flight(edit self, flight: Flight) -> List<Firing> fails OutOf
     prove (old @logbook.steps)[id].failure is none and @logbook.steps[id].failure is none
     follow_up = @follow_ups.swap_remove(id) else panic("each waiting step has an action")
     prove run_action.calls.size == at
-    firings.push(run_action(id, follow_up, edit @logbook))
-    prove run_action.calls.size == at + 1 and firings.size == at + 1
-    prove run_action.calls[at].result == firings[at]
-    prove every index in 0..at { run_action.calls[index].result == firings[index] }
-    prove every index in 0..at { firings[index].step != id }
-    prove every firing in firings { firing.is_recorded_in(@logbook) }
+    firing = run_action(id, follow_up, edit @logbook)
+    prove run_action.calls.size == at + 1 and run_action.calls[at].result == firing
+    firings.push(firing)
+
+    // The earlier firings are of other steps, so this action left their records alone.
+    prove every earlier in 0..at { run_action.calls[earlier].result == firings[earlier] }
+    prove every earlier in 0..at { firings[earlier].step != id }
+    prove every each in firings { each.is_recorded_in(@logbook) }
 
     // Noting a failure is the only change, and saying so spares the prover a long search.
     prove @logbook.steps[id].follows((old @logbook.steps)[id], after.totals)
