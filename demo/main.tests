@@ -11,3 +11,14 @@ test "the inspection fires at its extended hours, and the grounding on its date"
     "2028-07-07 N101 at 13270.2 hours and 8348 cycles: grounded: The spar fitting must be replaced",
   ]
 }
+
+// Skipping the name would leave a possible logbook, whose inspection is never due by its cycles.
+test "a saved logbook with a name that isn't known is rejected" with deferred {
+  first_action = Totals { hours: 12_000, cycles: 8000, day: Date { year: 2027, month: 1, day: 7 } }
+  with Console = FakeStdout.new(), Log = FakeLog.new() {
+    saved = runs.keeping(() => plan(first_action))
+    expect saved.contains(`"cycles":8400`)
+    misspelled = saved.replace(`"cycles":8400`, `"cycle":8400`)
+    expect runs.keeping(() => fly(misspelled)) fails json.Error { .. }
+  }
+}
