@@ -50,7 +50,7 @@ A `Tracker` is for one aircraft. It holds code, so it lives inside a call of `ru
 
 **Deadlines.** If your task is already canceled or past its deadline, a call that would fire a step fails with `OutOfTime` and changes nothing. Make that call again later, with the same flight, step or day.
 
-**Saving.** Save the logbook after each call, and keep one tracker for an aircraft at a time. A tracker that's restored from an older logbook, as after a crash between an action and the save, runs that action again. So have your providers ignore a repeat of a crossing's `tail` and `step`.
+**Saving.** Save the logbook after each call, and read it with `json.decode_saved<Logbook>`, since `json.decode` would silently drop a threshold whose name is misspelled. Keep one tracker for an aircraft at a time. A tracker that's restored from an older logbook, as after a crash between an action and the save, runs that action again. So have your providers ignore a repeat of a crossing's `tail` and `step`.
 
 **Fakes.** A test that says `with deferred` gets a fake of each port. It can read `WorkOrders.opened` and `Grounding.grounded`, and set either's `refusal` to make it refuse.
 

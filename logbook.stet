@@ -23,12 +23,16 @@ pub type Logbook {
   claim every method { @continues(old self) }
 
 // Reading tests the claims above and Step's, so a saved logbook that breaks one is rejected.
-pub Logbook is Json
+pub Logbook is Json { is_saved = true }
 
 // No logbook is rejected or changed by being saved and read again.
 pub proof fn reads_back(logbook: Logbook) {
   claim if json.encode(logbook) returns saved and json.try_decode<Logbook>(saved) returns again {
     identical(again, some(logbook))
+  }
+
+  claim if json.encode(logbook) returns saved {
+    json.decode_saved<Logbook>(saved) returns again and identical(again, logbook)
   }
 
   proof maps_go_by_entries()

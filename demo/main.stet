@@ -71,7 +71,7 @@ fn plan(first_action: Totals) -> Text {
 }
 
 fn fly(saved: Str) {
-  var tracker = Tracker.restore(json.decode<Logbook>(saved), follow_up_for)
+  var tracker = Tracker.restore(json.decode_saved<Logbook>(saved), follow_up_for)
   for day in Date { year: 2027, month: 1, day: 8 }.through(Date { year: 2027, month: 6, day: 30 }) {
     for firing in tracker.add_flight(Flight { hours: 7.3, cycles: 2, day }) { report(firing) }
   }

@@ -30,7 +30,7 @@ fn main() {
       if firings.map(firing => firing.step) != expected { fail Wrong { what: "flight {cycles}" } }
     }
 
-    saved = json.decode<Logbook>(json.encode(tracker.logbook))
+    saved = json.decode_saved<Logbook>(json.encode(tracker.logbook))
     if saved.totals.hours != 110_000 or saved.steps.size != steps {
       fail Wrong { what: "the logbook" }
     }

@@ -118,7 +118,7 @@ fn apply(edit tracker: Tracker, call: Call) -> List<Firing>? {
       tracker.add_flight(Flight { hours: Hours.units(tenths), cycles, day: day_of(day) })
     :advance(day) => tracker.advance_to(day_of(day))
     :restart => {
-      tracker = Tracker.restore(json.decode<Logbook>(json.encode(tracker.logbook)), action)
+      tracker = Tracker.restore(json.decode_saved<Logbook>(json.encode(tracker.logbook)), action)
       []
     }
   }
