@@ -66,17 +66,17 @@ A `Tracker` is for one aircraft. It holds code, so it lives inside a call of `ru
 - An extension is accepted exactly when the step is waiting and unextended, and the grace is within the margin, moves a threshold and stays in range.
 - A call that's refused leaves the logbook as it was. The reason that `defer` or `extend` gives is true.
 - No action runs until its call has checked that the task has time. `OutOfTime` is the answer just when that check fails and a step would have fired.
-- `open_work_order` and `ground_tail` each ask their port once, with the crossing and the text that they were given, and succeed just when it says yes.
+- `open_work_order` and `ground_tail` each ask their port once, with the crossing and the text that they were given, and succeed just when it says yes in time.
 - Every logbook reads back unchanged from its JSON, and a tracker is restored with just the logbook that it was given.
 
-**Where the proofs stop.** They're about one tracker, and about calls that return and aren't canceled. They don't see what your own actions and providers do, or whether you saved the latest logbook. Those that involve an action are proved for the actions that this package and its demo pass. The calendar's arithmetic is that of Stet's `time`. If an action panics or never ends, the ones after it don't run.
+**Where the proofs stop.** They're about one tracker, and about calls that return and aren't canceled partway. They don't see what your own actions and providers do, or whether you saved the latest logbook. Those that involve an action are proved for the actions that this package and its demo pass. The calendar's arithmetic is that of Stet's `time`. If an action panics or never ends, the ones after it don't run.
 
 ## What's only tested
 - The one line that calls an action. The proofs count and read the calls of `call_action`, which holds it.
 - That the action which runs is the one that was stored with its step, or that `restore` was given for its id, and that `restore` accepts every logbook.
 - That actions run in the order that they were deferred. It's only proved that a flight picks its steps in the logbook's order.
 - The ports' 30 seconds, that the check for time notices a cancel or a deadline, and that a grounding is still sent when the deadline passes during a call. All are on simulated time. Lost and late calls are simulated too.
-- That an importer can't copy a tracker, use it from two tasks or change its logbook. The compiler refuses each, and test/misuse.sh checks that it still does.
+- That an importer can't copy a tracker, use it from two tasks or change its logbook. The compiler refuses each, and test/misuse.sh checks that it still does. Nothing stops one from restoring a second tracker from the same logbook, and both would then run its actions.
 - The names and layout of the JSON, and the fakes.
 - Size: test/lifetime.stet flies 100,000 flights past 2,000 steps in about a second. Each flight looks at every step.
 
