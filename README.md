@@ -2,7 +2,7 @@
 
 A Stet package that stores the follow-up actions of an aircraft's deferred directive steps. It runs each action once, when the aircraft first reaches the step's hours, cycles or date, and lets a planner extend a step once, within the directive's margin.
 
-Add it to a program with `stet add PATH fleet/deferred`, where PATH is this folder.
+Add it to a program with `stet add PATH fleet/deferred`, where PATH is this folder. Then put `may use tasks` below its entry in your package.stet, indented by two spaces. It needs that to ask whether your task has been canceled.
 
 ```stet
 import fleet/deferred { Flight, Grace, Thresholds, Totals, Tracker, WorkOrders }
@@ -77,7 +77,7 @@ A `Tracker` is for one aircraft. It holds code, so it lives inside a call of `ru
 - That actions run in the order that they were deferred. It's only proved that a flight picks its steps in the logbook's order.
 - The ports' 30 seconds, that the check for time notices a cancel or a deadline, and that a grounding is still sent when the deadline passes during a call. All are on simulated time. Lost and late calls are simulated too.
 - That an importer can't copy a tracker, use it from two tasks or change its logbook. The compiler refuses each, and test/misuse.sh checks that it still does. Nothing stops one from restoring a second tracker from the same logbook, and both would then run its actions.
-- The names and layout of the JSON, and the fakes.
+- The names and layout of the JSON, the fakes, and that a program needs only the one grant (slow/importer.sh, which the gate leaves out).
 - Size: test/lifetime.stet flies 100,000 flights past 2,000 steps in about a second. Each flight looks at every step.
 
 The tracker is also compared with a model, on generated calls and restarts, and on each way to extend a step and then reach it. That covers which actions run, their order, what they're told, and every step's record.
