@@ -97,6 +97,7 @@ pub fn Tracker.defer(
   due: Thresholds,
   take follow_up: FollowUp,
   margin: Grace = Grace {},
+  is_urgent: Bool = false,
 ) -> Firing? fails DeferRefusal | OutOfTime uses tasks {
   spec is_new = not (old @logbook.steps).has(id)
   spec is_overdue = not due.is_ahead_of(old @logbook.totals)
@@ -105,7 +106,7 @@ pub fn Tracker.defer(
   claim (fails OutOfTime {}) == (is_new and is_overdue and is_out_of_time returned true)
   claim (fails :duplicate_id) == (old @logbook.steps).has(id)
   claim if fails { identical(@logbook, old @logbook) }
-  claim if succeeds { @logbook.has_new_step(id, due, margin) }
+  claim if succeeds { @logbook.has_new_step(id, due, margin, is_urgent) }
   claim @logbook.changed_only(id, old @logbook)
   claim run_action.calls.size
     == if succeeds and not due.is_ahead_of(@logbook.totals) { 1 } else { 0 }
@@ -129,7 +130,7 @@ pub fn Tracker.defer(
     fail OutOfTime {}
   }
 
-  if @logbook.defer(id, due, margin) { return run_action(id, follow_up, edit @logbook) }
+  if @logbook.defer(id, due, margin, is_urgent) { return run_action(id, follow_up, edit @logbook) }
   @follow_ups[id] = follow_up
   none
 }

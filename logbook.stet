@@ -55,19 +55,24 @@ internal fn Logbook.new(tail: Str, totals: Totals) -> Logbook {
 
 // Adds a step, and returns whether it fired at once. Refusing a step that's already overdue would
 // leave it without its follow-up.
-internal fn Logbook.defer(edit self, id: Str, due: Thresholds, margin: Grace) -> Bool
-    fails DeferRefusal {
+internal fn Logbook.defer(
+  edit self,
+  id: Str,
+  due: Thresholds,
+  margin: Grace,
+  is_urgent: Bool = false,
+) -> Bool fails DeferRefusal {
   claim fails == ((old @steps).has(id) or due == Thresholds {})
   claim if fails { identical(self, old self) }
   claim if succeeds {
-    @has_new_step(id, due, margin) and result == @steps[id].has_fired()
+    @has_new_step(id, due, margin, is_urgent) and result == @steps[id].has_fired()
   }
 
   claim @changed_only(id, old self)
 
   if @steps.has(id) { fail :duplicate_id }
   if due.is_empty() { fail :no_threshold }
-  var step = Step.new(due, margin)
+  var step = Step.new(due, margin, is_urgent)
   has_fired = step.fire_if_due(@totals)
   @steps[id] = step
   has_fired
@@ -143,10 +148,17 @@ internal spec fn Logbook.changed_only(self, id: Str, before: Logbook) -> Bool {
     and every other: Text { other == id or @steps.get(other) == before.steps.get(other) }
 }
 
-internal spec fn Logbook.has_new_step(self, id: Str, due: Thresholds, margin: Grace) -> Bool {
+internal spec fn Logbook.has_new_step(
+  self,
+  id: Str,
+  due: Thresholds,
+  margin: Grace,
+  is_urgent: Bool,
+) -> Bool {
   @steps.get(id) is some(step)
     and step.original == due
     and step.margin == margin
+    and step.is_urgent == is_urgent
     and step.thresholds == due
     and step.fired_at == if due.is_ahead_of(@totals) { none } else { some(@totals) }
 }

@@ -8,6 +8,8 @@ pub type Step {
   // What the directive says, and the most grace that it allows.
   pub readonly original: Thresholds,
   pub readonly margin: Grace,
+  // A logbook that was saved without this mark has only ordinary steps.
+  pub readonly is_urgent: Bool = false,
   // The thresholds in force. They differ from the original ones once the step has been extended.
   pub readonly thresholds: Thresholds,
   // The aircraft's totals when the step fired, or none while it's waiting.
@@ -43,10 +45,10 @@ ExtendRefusal is Shown {
   }
 }
 
-internal fn Step.new(due: Thresholds, margin: Grace) -> Step {
+internal fn Step.new(due: Thresholds, margin: Grace, is_urgent: Bool = false) -> Step {
   require not due.is_empty()
 
-  Step { original: due, margin, thresholds: due }
+  Step { original: due, margin, is_urgent, thresholds: due }
 }
 
 pub fn Step.has_fired(self) -> Bool { @fired_at is not none }
@@ -110,8 +112,8 @@ internal spec fn Step.is_extension_of(self, before: Step, grace: Grace) -> Bool 
     and @thresholds.is_moved(@original, grace)
 }
 
-// What no change to a logbook may undo: the directive's terms, a firing, a failure and an
-// extension.
+// What no change to a logbook may undo: the terms that the step was deferred on, a firing, a
+// failure and an extension.
 internal spec fn Step.continues(self, before: Step) -> Bool {
   @has_same_terms(before)
     and (if before.fired_at is not none { @fired_at == before.fired_at })
@@ -122,5 +124,5 @@ internal spec fn Step.continues(self, before: Step) -> Bool {
 }
 
 spec fn Step.has_same_terms(self, other: Step) -> Bool {
-  @original == other.original and @margin == other.margin
+  @original == other.original and @margin == other.margin and @is_urgent == other.is_urgent
 }

@@ -14,7 +14,7 @@ type Limit = Int where 0 <= it <= 12
 
 // Each array has tenths of an hour, cycles and days since 1970, in that order.
 type Call =
-  | defer(Id, due: [Limit?; 3], margin: [Small; 3])
+  | defer(Id, due: [Limit?; 3], margin: [Small; 3], is_urgent: Bool)
   | extend(Id, [Small; 3])
   | fly(tenths: Small, cycles: Small, day: Limit)
   | advance(day: Limit)
@@ -25,6 +25,7 @@ data ModelStep {
   original: [Int?; 3],
   due: [Int?; 3],
   margin: [Small; 3],
+  is_urgent: Bool,
   is_extended: Bool = false,
   fired_at: [Int; 3]? = none,
 }
@@ -35,10 +36,10 @@ data Model { tail: Text, used: [Int; 3], steps: List<ModelStep> = [], told: List
 // Returns whether the call is accepted.
 fn Model.apply(edit self, call: Call) -> Bool {
   match call {
-    :defer(id, due, margin) => {
+    :defer(id, due, margin, is_urgent) => {
       if @steps.any(step => step.id == id) or due.all(limit => limit is none) { return false }
       original: [Int?; 3] = [due[0], due[1], due[2]]
-      @steps.push(ModelStep { id, original, due: original, margin })
+      @steps.push(ModelStep { id, original, due: original, margin, is_urgent })
     }
     :extend(id, grace) => {
       edit step = @steps.first_where(step => step.id == id) else return false
@@ -102,9 +103,10 @@ fn thresholds_of(due: [Int?; 3]) -> Thresholds {
 // Returns what the call fired, or none if it was refused.
 fn apply(edit tracker: Tracker, call: Call) -> List<Firing>? {
   match call {
-    :defer(id, due, margin) => {
+    :defer(id, due, margin, is_urgent) => {
       thresholds = thresholds_of([due[0], due[1], due[2]])
-      firing = tracker.defer(id.name, thresholds, action(id.name), grace_of(margin)) catch _ {
+      grace = grace_of(margin)
+      firing = tracker.defer(id.name, thresholds, action(id.name), grace, is_urgent) catch _ {
         return none
       }
 
@@ -132,6 +134,7 @@ fn expect_same_state(logbook: Logbook, model: Model) {
     expect step.original == thresholds_of(expected.original)
     expect step.thresholds == thresholds_of(expected.due)
     expect step.margin == grace_of(expected.margin) and step.is_extended() == expected.is_extended
+    expect step.is_urgent == expected.is_urgent
     expect step.fired_at == expected.fired_at.map(used => totals_of(used))
     expect step.failure == if step.has_fired() and expected.id == :broken { "broken" } else { none }
   }
@@ -173,7 +176,8 @@ test "the tracker agrees with the model, across restarts" (
 test "the tracker agrees with the model on each way to extend a step and then reach it" {
   due: [Limit?; 3] = [each(none, 3), each(none, 4), each(none, 5)]
   grace: [Small; 3] = each([1, 0, 0], [0, 1, 0], [0, 0, 1], [1, 2, 3])
-  var calls: List<Call> = [:defer(:a, due, margin: [1, 2, 3]), :extend(:a, grace)]
+  is_urgent = each(false, true)
+  var calls: List<Call> = [:defer(:a, due, margin: [1, 2, 3], is_urgent), :extend(:a, grace)]
   if each(false, true) { calls.push(:restart) }
 
   // One total rises at a time, a unit each call, and any of them may go first.

@@ -7,13 +7,13 @@ import ../helpers { date }
 
 with deferred
 
-// "failed" has fired and its action failed, and "extended" is still waiting.
+// "failed" has fired and its action failed, and "extended" is urgent and still waiting.
 const saved = `{"tail":"N101","totals":{"hours":10.5,"cycles":4,"day":"2027-01-07"},"steps":{`
   + `"failed":{"original":{"cycles":4},"margin":{"hours":0.0,"cycles":0,"days":0},`
-  + `"thresholds":{"cycles":4},"fired_at":{"hours":10.5,"cycles":4,"day":"2027-01-07"},`
-  + `"failure":"no hangar"},`
+  + `"is_urgent":false,"thresholds":{"cycles":4},`
+  + `"fired_at":{"hours":10.5,"cycles":4,"day":"2027-01-07"},"failure":"no hangar"},`
   + `"extended":{"original":{"day":"2027-02-01"},"margin":{"hours":0.0,"cycles":0,"days":9},`
-  + `"thresholds":{"day":"2027-02-06"}}}}`
+  + `"is_urgent":true,"thresholds":{"day":"2027-02-06"}}}}`
 
 test "a logbook is saved as JSON" {
   runs.keeping(() => {
@@ -21,10 +21,8 @@ test "a logbook is saved as JSON" {
     inspect = deferred.open_work_order("Inspect")
     WorkOrders.open.answer_next(:not_opened("no hangar"))
     _ = tracker.defer("failed", Thresholds { cycles: 4 }, inspect)
-    _ = tracker.defer("extended", Thresholds { day: date("2027-02-01") }, inspect, Grace {
-      days: 9,
-    })
-
+    due = Thresholds { day: date("2027-02-01") }
+    _ = tracker.defer("extended", due, inspect, Grace { days: 9 }, is_urgent: true)
     tracker.extend("extended", Grace { days: 5 })
     expect json.encode(tracker.logbook) == saved
   })
@@ -42,6 +40,30 @@ test "a restart forgets no firing, failure or extension" {
     expect tracker.advance_to(date("2027-02-05")).is_empty()
     expect tracker.advance_to(date("2027-02-06")) == [Firing { step: "extended", outcome: :done }]
     expect WorkOrders.opened.map(order => order.step) == ["extended"]
+  })
+}
+
+// As it was written before steps could be urgent.
+const saved_without_marks =
+  `{"tail":"N101","totals":{"hours":0.0,"cycles":0,"day":"2027-01-07"},"steps":{`
+    + `"inspect":{"original":{"cycles":1},"margin":{"hours":0.0,"cycles":0,"days":0},`
+    + `"thresholds":{"cycles":1}},`
+    + `"replace":{"original":{"cycles":1},"margin":{"hours":0.0,"cycles":0,"days":0},`
+    + `"thresholds":{"cycles":1}}}}`
+
+test "a logbook that was saved without marks opens, and its steps are ordinary" {
+  runs.keeping(() => {
+    var tracker = Tracker.restore(json.decode_saved<Logbook>(saved_without_marks), id => {
+      if id == "inspect" {
+        deferred.open_work_order("Inspect")
+      } else {
+        deferred.ground_tail("Expired")
+      }
+    })
+
+    expect tracker.logbook.steps.map((_, step) => step.is_urgent) == [false, false]
+    expect tracker.add_flight(Flight { hours: 1, cycles: 1, day: date("2027-01-07") })
+      == [Firing { step: "inspect", outcome: :done }, Firing { step: "replace", outcome: :done }]
   })
 }
 
