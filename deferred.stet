@@ -60,6 +60,10 @@ pub unique type Tracker { pub readonly logbook: Logbook, follow_ups: Map<Text, F
   claim every pub method {
     before run_action(_, _, _) { is_out_of_time returned false }
   }
+  // An ordinary action may take any time, so no urgent one is ever left waiting behind it.
+  claim every pub method {
+    before call_action(crossing, _) { not crossing.holds_up_urgent_step(old @logbook) }
+  }
 
 // A step that a call fired, and how its action ended.
 pub data Firing { step: Text, outcome: Outcome }
@@ -340,6 +344,14 @@ spec fn Crossing.is_due_in(self, logbook: Logbook) -> Bool {
   @tail == logbook.tail
     and logbook.would_fire(@step, @totals)
     and @thresholds == logbook.steps[@step].thresholds
+}
+
+// Whether this is of an ordinary step, while an urgent one is due whose action hasn't run to its
+// end.
+spec fn Crossing.holds_up_urgent_step(self, logbook: Logbook) -> Bool {
+  not logbook.is_urgent(@step) and any id: Text {
+    logbook.is_urgent(id) and logbook.would_fire(id, @totals) and not run_action(id) returned _
+  }
 }
 
 spec fn Firing.is_recorded_in(self, logbook: Logbook) -> Bool {

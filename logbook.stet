@@ -177,6 +177,10 @@ internal spec fn Logbook.is_waiting(self, id: Str) -> Bool {
   @steps.get(id) is some(step) and step.fired_at is none
 }
 
+internal spec fn Logbook.is_urgent(self, id: Str) -> Bool {
+  @steps.get(id) is some(step) and step.is_urgent
+}
+
 // It's the same aircraft, no total has gone down, and no step, firing, failure or extension has
 // been lost or changed.
 internal spec fn Logbook.continues(self, before: Logbook) -> Bool {

@@ -8,7 +8,7 @@ import runs
 import time { Date }
 
 // Few ids and small amounts, so that calls often meet the same step and land on a threshold.
-type Id = a | b | broken
+type Id = a | b | c | broken
 type Small = Int where 0 <= it <= 3
 type Limit = Int where 0 <= it <= 12
 
@@ -59,16 +59,22 @@ fn Model.apply(edit self, call: Call) -> Bool {
     :restart => {}
   }
 
+  @fire(is_urgent: true)
+  @fire(is_urgent: false)
+  true
+}
+
+// Fires the due steps that have this mark, in the order that they were deferred.
+fn Model.fire(edit self, is_urgent: Bool) {
   for edit step in @steps {
-    if step.fired_at is none
+    if step.is_urgent == is_urgent
+        and step.fired_at is none
         and [0, 1, 2].any(kind => step.due[kind] is some(limit) and @used[kind] >= limit) {
       step.fired_at = @used
       thresholds = thresholds_of(step.due)
       @told.push(Crossing { tail: @tail, step: step.id.name, thresholds, totals: totals_of(@used) })
     }
   }
-
-  true
 }
 
 port Actions {
@@ -193,4 +199,19 @@ test "the tracker agrees with the model on each way to extend a step and then re
   }
 
   expect compare("G-ABCD", [1, 2, 3], calls).told.size == if due == [none; 3] { 0 } else { 1 }
+}
+
+// They seldom make several steps due at once either, so this does that for every mix of marks.
+test "the tracker agrees with the model on the order of steps that come due together" {
+  var calls = List<Call>()
+  for id in [Id.c, Id.broken, Id.a, Id.b] {
+    limit: Limit = each(1, 2)
+    calls.push(:defer(id, [none, limit, limit], margin: [0; 3], is_urgent: each(false, true)))
+  }
+
+  for day in 1..=2 {
+    calls.push(each(Call.fly(tenths: 0, cycles: 1, day: 0), Call.advance(day)))
+  }
+
+  expect compare("G-ABCD", [0; 3], calls + [:advance(2)]).told.size == 4
 }
