@@ -1,7 +1,6 @@
 # Notes
 
 ## Open questions about the spec
-- **Should a grounding go ahead of work orders that come due with it?** Here, actions run in the order that they were deferred, so a grounding can wait 30 seconds for each work order that hangs before it.
 - **Should a mistaken flight be refused?** Here it isn't. A flight dated 2072 in place of 2027 fires every step that has an earlier date, and each such step that's deferred afterward.
 
 ## Rules that must always hold
@@ -13,6 +12,8 @@
 6. A call that's refused changes nothing.
 7. An action's failure is never lost: it's returned, and stays on its step.
 8. A call that begins after its task was canceled, or past its deadline, uses up no step.
+9. In one call, no ordinary step's action starts before every urgent one that's due has run.
+10. A step's mark, urgent or ordinary, never changes.
 
 ## Other rules
 - Reaching a threshold is crossing it: a step that's due at 600 hours fires at 600.0, and one that's due on a date fires on that date.

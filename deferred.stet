@@ -94,7 +94,8 @@ pub fn Tracker.restore<E>(
 
 // Stores a step with its action. If the aircraft has already reached one of the thresholds, the
 // action runs now, and the result says how it ended. `margin` is the most grace that the directive
-// allows, so a step without one can't be extended.
+// allows, so a step without one can't be extended. When one call fires several steps, the actions
+// of those that are urgent run first.
 pub fn Tracker.defer(
   edit self,
   id: Str,
@@ -167,9 +168,9 @@ pub fn Tracker.extend(edit self, id: Str, grace: Grace) fails ExtendRefusal {
   @logbook.extend(id, grace)
 }
 
-// Adds a flight, and runs the action of each step that it makes due. An action that fails doesn't
-// hold up the others, and doesn't fail this call, since a caller who tried again would count the
-// flight twice.
+// Adds a flight, and runs the action of each step that it makes due, the urgent ones first. An
+// action that fails doesn't hold up the others, and doesn't fail this call, since a caller who
+// tried again would count the flight twice.
 pub fn Tracker.add_flight(edit self, flight: Flight) -> List<Firing> fails OutOfRange | OutOfTime
     uses tasks {
   spec has_room = (old @logbook.totals).has_room_for(flight)
@@ -264,7 +265,7 @@ pub fn Tracker.advance_to(edit self, day: Date) -> List<Firing> fails OutOfTime 
 }
 
 // The importer provides these two, if it uses the actions below. Their time limits keep a system
-// that hangs from holding up a grounding that the same flight made due.
+// that hangs from holding up the other actions that the same flight made due.
 pub port WorkOrders {
   open(crossing: Crossing, task: Str) keeps within 30s -> opened | not_opened(reason: Text)
 }

@@ -88,7 +88,8 @@ internal fn Logbook.extend(edit self, id: Str, grace: Grace) fails ExtendRefusal
   step.extend(grace)
 }
 
-// Adds a flight, and returns the ids of the steps that it fired.
+// Adds a flight, and returns the ids of the steps that it fired, in the order that their actions
+// are to run.
 internal fn Logbook.add_flight(edit self, flight: Flight) -> List<Text> fails OutOfRange {
   claim fails == not (old @totals).has_room_for(flight)
   claim if fails { identical(self, old self) }
@@ -101,23 +102,26 @@ internal fn Logbook.add_flight(edit self, flight: Flight) -> List<Text> fails Ou
     }
   }
 
-  // They're listed in the order that they were deferred.
+  // The urgent ones come first, and each group is in the order that they were deferred.
   claim if succeeds {
-    result == (old @steps).keys().filter(id => (old self).would_fire(id, @totals))
+    result
+      == (old self).due_steps(@totals, is_urgent: true)
+        + (old self).due_steps(@totals, is_urgent: false)
   }
 
   @totals = @totals.plus(flight)
-  var fired = List<Text>()
+  var urgent = List<Text>(), ordinary = List<Text>()
   for id, edit step in @steps {
     invariant every other: Text {
-      fired.count(each => each == other)
+      urgent.count(each => each == other) + ordinary.count(each => each == other)
         == if not _rest.has(other) and (old self).would_fire(other, @totals) { 1 } else { 0 }
     }
 
-    if step.fire_if_due(@totals) { fired.push(id) }
+    if not step.fire_if_due(@totals) { continue }
+    if step.is_urgent { urgent.push(id) } else { ordinary.push(id) }
   }
 
-  fired
+  urgent + ordinary
 }
 
 internal fn Logbook.would_fire_any(self, totals: Totals) -> Bool {
@@ -171,6 +175,10 @@ internal spec fn Logbook.follows(self, before: Logbook) -> Bool {
 
 internal spec fn Logbook.would_fire(self, id: Str, totals: Totals) -> Bool {
   @steps.get(id) is some(step) and step.is_due_at(totals)
+}
+
+spec fn Logbook.due_steps(self, totals: Totals, is_urgent: Bool) -> [Text] {
+  @steps.keys().filter(id => @would_fire(id, totals) and @is_urgent(id) == is_urgent)
 }
 
 internal spec fn Logbook.is_waiting(self, id: Str) -> Bool {

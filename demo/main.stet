@@ -51,11 +51,15 @@ fn plan(first_action: Totals) -> Text {
   var tracker = Tracker.new("N101", first_action)
   inspect = Thresholds.after(first_action, hours: 600, cycles: 400, calendar: :months(12))
   replace = Thresholds.after(first_action, calendar: :months(18))
-  for (id, due, margin) in [
-    ("inspect", inspect, Grace { hours: 60 }),
-    ("replace", replace, Grace {}),
+
+  // The grounding is urgent, so that it never waits behind a work order.
+  for (id, due, margin, is_urgent) in [
+    ("inspect", inspect, Grace { hours: 60 }, false),
+    ("replace", replace, Grace {}, true),
   ] {
-    if tracker.defer(id, due, follow_up_for(id), margin) is some(firing) { report(firing) }
+    if tracker.defer(id, due, follow_up_for(id), margin, is_urgent) is some(firing) {
+      report(firing)
+    }
   }
 
   for _ in 0..2 {

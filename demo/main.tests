@@ -22,3 +22,11 @@ test "a saved logbook with a name that isn't known is rejected" with deferred {
     expect runs.keeping(() => fly(misspelled)) fails json.Error { .. }
   }
 }
+
+test "the grounding is urgent, and the inspection isn't" with deferred {
+  first_action = Totals { hours: 12_000, cycles: 8000, day: Date { year: 2027, month: 1, day: 7 } }
+  with Console = FakeStdout.new(), Log = FakeLog.new() {
+    steps = json.decode_saved<Logbook>(runs.keeping(() => plan(first_action))).steps
+    expect steps["replace"].is_urgent and not steps["inspect"].is_urgent
+  }
+}

@@ -56,7 +56,7 @@ test "an answer just inside 30 seconds counts" {
   expect fire(1, 29_999ms, 29_999ms) == ([:done, :done], 59_998ms)
 }
 
-test "a work-order system that hangs holds up a grounding for 30 seconds an order" {
+test "a work-order system that hangs holds up an unmarked grounding for 30 seconds an order" {
   hang = each(30_001ms, 100h)
   expect fire(1, hang, 0s) == ([no_order, :done], 30s)
   expect fire(2, hang, 0s) == ([no_order, no_order, :done], 60s)
