@@ -56,6 +56,10 @@ pub unique type Tracker { pub readonly logbook: Logbook, follow_ups: Map<Text, F
   // Every waiting step has an action, and a step that has fired has none left to run.
   claim every id: Text { @follow_ups.has(id) == @logbook.is_waiting(id) }
   claim every method { @logbook.continues(old @logbook) }
+  // The calendar can't be turned back, so only a day that comes from a clock may move it far.
+  claim every pub method except [advance_to] {
+    @logbook.totals.day.day_number() - (old @logbook.totals).day.day_number() <= 180
+  }
   // An action gets one try, so no call spends that without first finding that it has time.
   claim every pub method {
     before run_action(_, _, _) { is_out_of_time returned false }

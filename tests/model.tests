@@ -12,12 +12,17 @@ type Id = a | b | c | broken
 type Small = Int where 0 <= it <= 3
 type Limit = Int where 0 <= it <= 12
 
+// About 180 days after a Limit, so that some flights are refused and some aren't.
+type FarDay = Int where 178 <= it <= 200
+
 // Each array has tenths of an hour, cycles and days since 1970, in that order.
 type Call =
   | defer(Id, due: [Limit?; 3], margin: [Small; 3], is_urgent: Bool)
   | extend(Id, [Small; 3])
   | fly(tenths: Small, cycles: Small, day: Limit)
+  | fly_far(tenths: Small, cycles: Small, day: FarDay)
   | advance(day: Limit)
+  | advance_far(day: FarDay)
   | restart
 
 data ModelStep {
@@ -55,7 +60,12 @@ fn Model.apply(edit self, call: Call) -> Bool {
       if not step.is_extended { return false }
     }
     :fly(tenths, cycles, day) => @used = [@used[0] + tenths, @used[1] + cycles, max(@used[2], day)]
+    :fly_far(tenths, cycles, day) => {
+      if day > @used[2] + 180 { return false }
+      @used = [@used[0] + tenths, @used[1] + cycles, max(@used[2], day)]
+    }
     :advance(day) => @used[2] = max(@used[2], day)
+    :advance_far(day) => @used[2] = max(@used[2], day)
     :restart => {}
   }
 
@@ -124,7 +134,12 @@ fn apply(edit tracker: Tracker, call: Call) -> List<Firing>? {
     }
     :fly(tenths, cycles, day) =>
       tracker.add_flight(Flight { hours: Hours.units(tenths), cycles, day: day_of(day) })
+    :fly_far(tenths, cycles, day) => {
+      flight = Flight { hours: Hours.units(tenths), cycles, day: day_of(day) }
+      tracker.add_flight(flight) catch _ { return none }
+    }
     :advance(day) => tracker.advance_to(day_of(day))
+    :advance_far(day) => tracker.advance_to(day_of(day))
     :restart => {
       tracker = Tracker.restore(json.decode_saved<Logbook>(json.encode(tracker.logbook)), action)
       []
