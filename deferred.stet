@@ -197,52 +197,7 @@ pub fn Tracker.add_flight(edit self, flight: Flight) -> List<Firing> fails OutOf
 
   claim if succeeds { reports_each_action(result, @logbook) }
 
-  if is_out_of_time() and @logbook.would_fire_any(@logbook.totals.plus(flight)) {
-    fail OutOfTime {}
-  }
-
-  var firings = List<Firing>()
-  fired = @logbook.add_flight(flight)
-  spec after = @logbook
-  for at, id in fired {
-    invariant @logbook.totals == after.totals and @logbook.follows(old @logbook)
-    invariant every other: Text {
-      @follow_ups.has(other) == ((old @logbook).is_waiting(other) and not fired[..at].has(other))
-    }
-
-    invariant every other: Text {
-      run_action(other).calls.size == fired[..at].count(each => each == other)
-    }
-
-    invariant reports_each_action(firings, @logbook)
-    invariant firings.size == at
-      and every earlier in 0..at { firings[earlier].step == fired[earlier] }
-
-    // Without this, the proof that no earlier failure is lost takes a long search.
-    invariant every other, step in old @logbook.steps {
-      fired[..at].has(other) or @logbook.steps[other].failure == step.failure
-    }
-
-    // A step is listed once, so this one's action hasn't run yet.
-    prove fired.count(each => each == id) == 1 and not fired[..at].has(id)
-    prove (old @logbook).would_fire(id, after.totals)
-    prove (old @logbook.steps)[id].failure is none and @logbook.steps[id].failure is none
-    follow_up = @follow_ups.swap_remove(id) else panic("each waiting step has an action")
-    prove run_action.calls.size == at
-    firing = run_action(id, follow_up, edit @logbook)
-    prove run_action.calls.size == at + 1 and run_action.calls[at].result == firing
-    firings.push(firing)
-
-    // The earlier firings are of other steps, so this action left their records alone.
-    prove every earlier in 0..at { run_action.calls[earlier].result == firings[earlier] }
-    prove every earlier in 0..at { firings[earlier].step != id }
-    prove every each in firings { each.is_recorded_in(@logbook) }
-
-    // Noting a failure is the only change, and saying so spares the prover a long search.
-    prove @logbook.steps[id].follows((old @logbook.steps)[id], after.totals)
-  }
-
-  firings
+  @move_to(@logbook.totals.plus(flight))
 }
 
 // Moves the calendar on a day with no flight, so that a parked aircraft's steps fire too.
@@ -263,9 +218,68 @@ pub fn Tracker.advance_to(edit self, day: Date) -> List<Firing> fails OutOfTime 
 
   claim if succeeds { reports_each_action(result, @logbook) }
 
-  @add_flight(Flight { hours: 0, cycles: 0, day }) catch OutOfRange {} {
-    panic("adding nothing can't overflow")
+  @move_to(@logbook.totals.as_of(day))
+}
+
+// Takes the aircraft to these totals, and runs the action of each step that they make due.
+fn Tracker.move_to(edit self, totals: Totals) -> List<Firing> fails OutOfTime {
+  proved require totals.is_at_least(@logbook.totals)
+  claim fails == (is_out_of_time returned true and (old @logbook).would_fire_any(totals))
+  claim if succeeds { @logbook.totals == totals } else { identical(@logbook, old @logbook) }
+  claim @logbook.follows(old @logbook)
+  claim every id: Text {
+    run_action(id).calls.size == if (old @logbook).would_fire(id, @logbook.totals) { 1 } else { 0 }
   }
+
+  claim before call_action(crossing, _) {
+    crossing.totals == totals and crossing.is_due_in(old @logbook)
+  }
+
+  claim if succeeds { reports_each_action(result, @logbook) }
+
+  if is_out_of_time() and @logbook.would_fire_any(totals) { fail OutOfTime {} }
+
+  var firings = List<Firing>()
+  fired = @logbook.move_to(totals)
+  for at, id in fired {
+    invariant @logbook.totals == totals and @logbook.follows(old @logbook)
+    invariant every other: Text {
+      @follow_ups.has(other) == ((old @logbook).is_waiting(other) and not fired[..at].has(other))
+    }
+
+    invariant every other: Text {
+      run_action(other).calls.size == fired[..at].count(each => each == other)
+    }
+
+    invariant reports_each_action(firings, @logbook)
+    invariant firings.size == at
+      and every earlier in 0..at { firings[earlier].step == fired[earlier] }
+
+    // Without this, the proof that no earlier failure is lost takes a long search.
+    invariant every other, step in old @logbook.steps {
+      fired[..at].has(other) or @logbook.steps[other].failure == step.failure
+    }
+
+    // A step is listed once, so this one's action hasn't run yet.
+    prove fired.count(each => each == id) == 1 and not fired[..at].has(id)
+    prove (old @logbook).would_fire(id, totals)
+    prove (old @logbook.steps)[id].failure is none and @logbook.steps[id].failure is none
+    follow_up = @follow_ups.swap_remove(id) else panic("each waiting step has an action")
+    prove run_action.calls.size == at
+    firing = run_action(id, follow_up, edit @logbook)
+    prove run_action.calls.size == at + 1 and run_action.calls[at].result == firing
+    firings.push(firing)
+
+    // The earlier firings are of other steps, so this action left their records alone.
+    prove every earlier in 0..at { run_action.calls[earlier].result == firings[earlier] }
+    prove every earlier in 0..at { firings[earlier].step != id }
+    prove every each in firings { each.is_recorded_in(@logbook) }
+
+    // Noting a failure is the only change, and saying so spares the prover a long search.
+    prove @logbook.steps[id].follows((old @logbook.steps)[id], totals)
+  }
+
+  firings
 }
 
 // The importer provides these two, if it uses the actions below. Their time limits keep a system

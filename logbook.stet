@@ -5,7 +5,7 @@
 import json { Json }
 import ./step { ExtendRefusal, Step }
 import ./thresholds { Grace, Thresholds }
-import ./totals { Flight, OutOfRange, Totals }
+import ./totals { Totals }
 
 pub type Logbook {
   pub readonly tail: Text,
@@ -88,28 +88,23 @@ internal fn Logbook.extend(edit self, id: Str, grace: Grace) fails ExtendRefusal
   step.extend(grace)
 }
 
-// Adds a flight, and returns the ids of the steps that it fired, in the order that their actions
-// are to run.
-internal fn Logbook.add_flight(edit self, flight: Flight) -> List<Text> fails OutOfRange {
-  claim fails == not (old @totals).has_room_for(flight)
-  claim if fails { identical(self, old self) }
-  claim if succeeds { @totals.is_sum(old @totals, flight) }
+// Takes the aircraft to these totals. Returns the ids of the steps that they fired, in the order
+// that their actions are to run.
+internal fn Logbook.move_to(edit self, totals: Totals) -> List<Text> {
+  proved require totals.is_at_least(@totals)
+  claim @totals == totals
   claim @follows(old self)
   claim every id, step in old @steps { @steps[id].failure == step.failure }
-  claim if succeeds {
-    every id: Text {
-      result.count(each => each == id) == if (old self).would_fire(id, @totals) { 1 } else { 0 }
-    }
+  claim every id: Text {
+    result.count(each => each == id) == if (old self).would_fire(id, totals) { 1 } else { 0 }
   }
 
   // The urgent ones come first, and each group is in the order that they were deferred.
-  claim if succeeds {
-    result
-      == (old self).due_steps(@totals, is_urgent: true)
-        + (old self).due_steps(@totals, is_urgent: false)
-  }
+  claim result
+    == (old self).due_steps(totals, is_urgent: true)
+      + (old self).due_steps(totals, is_urgent: false)
 
-  @totals = @totals.plus(flight)
+  @totals = totals
   var urgent = List<Text>(), ordinary = List<Text>()
   for id, edit step in @steps {
     invariant every other: Text {

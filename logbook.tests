@@ -5,8 +5,8 @@ fn new_logbook() -> Logbook {
   Logbook.new("N101", Totals { hours: 0, cycles: 0, day: date("2027-01-07") })
 }
 
-fn flight(hours: Hours, cycles: Cycles, day: Str = "2027-01-08") -> Flight {
-  Flight { hours, cycles, day: date(day) }
+fn totals(hours: Hours, cycles: Cycles, day: Str = "2027-01-08") -> Totals {
+  Totals { hours, cycles, day: date(day) }
 }
 
 test "a step fires at its first threshold, and not again at the others" {
@@ -16,10 +16,10 @@ test "a step fires at its first threshold, and not again at the others" {
     Thresholds { hours: 600, cycles: 400, day: date("2028-01-07") },
     Grace {},
   )
-  expect logbook.add_flight(flight(500, 399)).is_empty()
-  expect logbook.add_flight(flight(1, 1)) == ["a"]
+  expect logbook.move_to(totals(500, 399)).is_empty()
+  expect logbook.move_to(totals(501, 400)) == ["a"]
   fired_at = logbook.totals
-  expect logbook.add_flight(flight(200, 1, "2029-01-01")).is_empty()
+  expect logbook.move_to(totals(701, 401, "2029-01-01")).is_empty()
   expect logbook.steps["a"].fired_at == fired_at
 }
 
@@ -28,20 +28,20 @@ test "steps that one flight crosses fire in the order that they were deferred" {
   _ = logbook.defer("c", Thresholds { hours: 5 }, Grace {})
   _ = logbook.defer("b", Thresholds { hours: 50 }, Grace {})
   _ = logbook.defer("a", Thresholds { hours: 1, cycles: 1 }, Grace {})
-  expect logbook.add_flight(flight(5, 1)) == ["c", "a"]
+  expect logbook.move_to(totals(5, 1)) == ["c", "a"]
 }
 
 test "a step that's already overdue fires at once" {
   var logbook = new_logbook()
   expect logbook.defer("a", Thresholds { day: date("2026-06-01") }, Grace {})
-  expect logbook.add_flight(flight(1, 1)).is_empty()
+  expect logbook.move_to(totals(1, 1)).is_empty()
 }
 
 test "an id can't be used twice, even after its step has fired" {
   var logbook = new_logbook()
   _ = logbook.defer("a", Thresholds { hours: 1 }, Grace {})
   expect logbook.defer("a", Thresholds { hours: 9 }, Grace {}) fails :duplicate_id
-  expect logbook.add_flight(flight(1, 1)) == ["a"]
+  expect logbook.move_to(totals(1, 1)) == ["a"]
   expect logbook.defer("a", Thresholds { hours: 9 }, Grace {}) fails :duplicate_id
 }
 

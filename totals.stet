@@ -30,8 +30,13 @@ internal fn Totals.plus(self, flight: Flight) -> Totals fails OutOfRange {
   Totals {
     hours: @hours.checked_add(flight.hours) else fail OutOfRange {},
     cycles: @cycles.checked_add(flight.cycles) else fail OutOfRange {},
-    day: if flight.day > @day { flight.day } else { @day },
+    day: @as_of(flight.day).day,
   }
+}
+
+// The calendar never goes back, so an earlier day changes nothing.
+internal fn Totals.as_of(self, day: Date) -> Totals {
+  if day > @day { Totals { ..self, day } } else { self }
 }
 
 internal spec fn Totals.has_room_for(self, flight: Flight) -> Bool {

@@ -49,7 +49,7 @@ refused capture-edited '_ = tasks.isolated(() => tracker.advance_to(day))'
 
 # A changed logbook could be restored, with a step fired and its action never run.
 book='var book = copy tracker.logbook'
-refused not-public "$book; _ = book.add_flight(flight)"
+refused not-public "$book; _ = book.move_to(book.totals)"
 refused not-public "$book; _ = book.defer(\"b\", Thresholds { hours: 0 }, Grace {})"
 refused private-field "$book; book.totals.cycles = 0"
 refused private-field "$book; book.steps.clear()"
