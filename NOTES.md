@@ -1,8 +1,5 @@
 # Notes
 
-## Open questions about the spec
-- **Should a mistaken flight be refused?** Here it isn't. A flight dated 2072 in place of 2027 fires every step that has an earlier date, and each such step that's deferred afterward.
-
 ## Rules that must always hold
 1. Adding a flight never lowers the aircraft's hours or cycles, and the calendar never goes back.
 2. No step is missed: its action fires as soon as any one of its thresholds is reached, and not before.
@@ -14,6 +11,7 @@
 8. A call that begins after its task was canceled, or past its deadline, uses up no step.
 9. In one call, no ordinary step's action starts before every urgent one that's due has run.
 10. A step's mark, urgent or ordinary, never changes.
+11. No flight moves the calendar by more than 180 days.
 
 ## Other rules
 - Reaching a threshold is crossing it: a step that's due at 600 hours fires at 600.0, and one that's due on a date fires on that date.

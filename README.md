@@ -38,8 +38,8 @@ A `Tracker` is for one aircraft. It holds code, so it lives inside a call of `ru
 |-|-|
 | `Tracker.new(tail, totals)` | Starts from the aircraft's lifetime hours and cycles, and the day. |
 | `defer(id, thresholds, action, margin, is_urgent)` | Stores a step. If it's already due, its action runs now. It needs a threshold and an id that this aircraft has never used, so each repeat of an inspection has its own. |
-| `add_flight(flight)` | Adds hours and cycles, moves the calendar, and runs the actions that are now due. Give each flight once. One that's logged late still counts. |
-| `advance_to(day)` | Does the same with no flight. The package reads no clock, so call this each day, and before an extension. The calendar never goes back, so check the dates that people type. |
+| `add_flight(flight)` | Adds hours and cycles, moves the calendar, and runs the actions that are now due. Give each flight once. One that's logged late still counts, however old it is. |
+| `advance_to(day)` | Does the same with no flight. The package reads no clock, so call this each day, and before an extension. It has no limit, and the calendar never goes back, so take the day from a clock. |
 | `extend(id, grace)` | Moves a waiting step's thresholds later, once. |
 | `logbook` | The totals and the steps, to read or to save as JSON. |
 | `Tracker.restore(logbook, follow_up_for)` | Carries on from a saved logbook, and asks for each waiting step's action by its id. |
@@ -49,6 +49,8 @@ A `Tracker` is for one aircraft. It holds code, so it lives inside a call of `ru
 **Mark each grounding urgent,** as in `tracker.defer(id, due, deferred.ground_tail(why), is_urgent: true)`, or it may wait behind a work order that hangs. When one call fires several steps, the urgent ones' actions run first and then the ordinary ones', each group in the order that they were deferred. The call returns the firings in the order that they ran. The mark changes nothing else. It's the step's `is_urgent` in the logbook, and can't be changed. A logbook that was saved without marks has only ordinary steps, its groundings included.
 
 **An action that fails isn't run again.** `defer`, `add_flight` and `advance_to` return how each action ended, and `logbook.failed_steps()` lists those that someone has to follow up by hand.
+
+**Mistyped dates.** A flight that's dated more than 180 days after the tracker's day fails with `TooFarAhead`, which gives both dates. It changes nothing and runs no action. A smaller slip isn't caught and can't be undone, so check the dates that people type. For an aircraft that's back from storage, call `advance_to` before its first flight. If several refusals apply, `OutOfRange` comes first, then `TooFarAhead`, then `OutOfTime`.
 
 **Deadlines.** If your task is already canceled or past its deadline, a call that would fire a step fails with `OutOfTime` and changes nothing. Make that call again later, with the same flight, step or day.
 

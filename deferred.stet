@@ -26,6 +26,7 @@ pub type Cycles = totals.Cycles
 pub type Totals = totals.Totals
 pub type Flight = totals.Flight
 pub type OutOfRange = totals.OutOfRange
+pub type TooFarAhead = totals.TooFarAhead
 
 // An action runs at most once. It may use ports and wait, and says that it didn't work by failing.
 pub type FollowUp = later fn(Crossing) fails ActionFailed
@@ -175,13 +176,20 @@ pub fn Tracker.extend(edit self, id: Str, grace: Grace) fails ExtendRefusal {
 // Adds a flight, and runs the action of each step that it makes due, the urgent ones first. An
 // action that fails doesn't hold up the others, and doesn't fail this call, since a caller who
 // tried again would count the flight twice.
-pub fn Tracker.add_flight(edit self, flight: Flight) -> List<Firing> fails OutOfRange | OutOfTime
-    uses tasks {
+pub fn Tracker.add_flight(edit self, flight: Flight) -> List<Firing>
+    fails OutOfRange | TooFarAhead | OutOfTime uses tasks {
   spec has_room = (old @logbook.totals).has_room_for(flight)
+  spec is_too_far = (old @logbook.totals).is_long_before(flight)
 
   claim (fails OutOfRange {}) == not has_room
+  claim (fails TooFarAhead { .. }) == (has_room and is_too_far)
+  claim if fails TooFarAhead { flight_day, tracker_day } {
+    flight_day == flight.day and tracker_day == old @logbook.totals.day
+  }
+
   claim (fails OutOfTime {})
     == (has_room
+      and not is_too_far
       and is_out_of_time returned true
       and (old @logbook).would_fire_any((old @logbook.totals).plus(flight)))
   claim if fails { identical(@logbook, old @logbook) }
@@ -200,7 +208,8 @@ pub fn Tracker.add_flight(edit self, flight: Flight) -> List<Firing> fails OutOf
   @move_to(@logbook.totals.plus(flight))
 }
 
-// Moves the calendar on a day with no flight, so that a parked aircraft's steps fire too.
+// Moves the calendar on a day with no flight, so that a parked aircraft's steps fire too. The day
+// comes from a clock, so it may be any distance ahead.
 pub fn Tracker.advance_to(edit self, day: Date) -> List<Firing> fails OutOfTime uses tasks {
   spec before = old @logbook.totals
   spec after = Totals { ..before, day: if before.day >= day { before.day } else { day } }

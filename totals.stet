@@ -22,16 +22,32 @@ OutOfRange is Shown {
   fn text(self) -> Text { "the hours, cycles or date would be out of range" }
 }
 
+// A flight that's dated further ahead than this is taken for a slip, such as a mistyped year.
+const max_days_ahead = 180
+
+// A flight is dated more than 180 days after the tracker's day. If the date is right, as for an
+// aircraft that's back from storage, advance the tracker first.
+pub data TooFarAhead { flight_day: Date, tracker_day: Date }
+
+TooFarAhead is Shown {
+  fn text(self) -> Text {
+    "the flight is dated {@flight_day}, which is more than {max_days_ahead} days after the "
+      + "tracker's day, {@tracker_day}"
+  }
+}
+
 // A flight may be logged late, so an earlier day isn't refused: its hours and cycles still count.
-internal fn Totals.plus(self, flight: Flight) -> Totals fails OutOfRange {
-  claim fails == not @has_room_for(flight)
+internal fn Totals.plus(self, flight: Flight) -> Totals fails OutOfRange | TooFarAhead {
+  claim fails == (not @has_room_for(flight) or @is_long_before(flight))
   claim if succeeds { result.is_sum(self, flight) and result.is_at_least(self) }
 
-  Totals {
-    hours: @hours.checked_add(flight.hours) else fail OutOfRange {},
-    cycles: @cycles.checked_add(flight.cycles) else fail OutOfRange {},
-    day: @as_of(flight.day).day,
+  hours = @hours.checked_add(flight.hours) else fail OutOfRange {}
+  cycles = @cycles.checked_add(flight.cycles) else fail OutOfRange {}
+  if flight.day.day_number() - @day.day_number() > max_days_ahead {
+    fail TooFarAhead { flight_day: flight.day, tracker_day: @day }
   }
+
+  Totals { ..@as_of(flight.day), hours, cycles }
 }
 
 // The calendar never goes back, so an earlier day changes nothing.
@@ -42,6 +58,10 @@ internal fn Totals.as_of(self, day: Date) -> Totals {
 internal spec fn Totals.has_room_for(self, flight: Flight) -> Bool {
   @hours.units + flight.hours.units <= Int.max_value()
     and @cycles + flight.cycles <= Int.max_value()
+}
+
+internal spec fn Totals.is_long_before(self, flight: Flight) -> Bool {
+  @day.day_number() + 180 < flight.day.day_number()
 }
 
 internal spec fn Totals.is_sum(self, before: Totals, flight: Flight) -> Bool {
