@@ -1,8 +1,8 @@
 // Calls a tracker from a task that has been canceled or is past its deadline, on simulated time.
 
 import deferred {
-  ActionFailed, Crossing, Flight, FollowUp, Grounding, Logbook, Thresholds, Totals, Tracker,
-  WorkOrders,
+  ActionFailed, Crossing, Flight, FollowUp, Grounding, Logbook, Outcome, Thresholds, Totals,
+  Tracker, WorkOrders,
 }
 import json
 import runs
@@ -160,4 +160,51 @@ test "a late call that makes no step due does what a timely one does" {
     expect is_accepted(edit timely, call, :grounding, is_due: false)
     expect json.encode(late.logbook) == json.encode(timely.logbook)
   })
+}
+
+const order_in_doubt: Outcome = :failed("no clear answer, so the work order may or may not be open")
+const order_unsent: Outcome = :failed("the work order was never sent")
+
+const grounding_in_doubt: Outcome =
+  :failed("no clear answer, so the tail may or may not be grounded")
+
+const grounding_unsent: Outcome = :failed("the grounding was never sent")
+
+// Makes the actions come due on one flight, whose task is stopped after `time`, and returns how
+// each ended. A step's id is its position. Another flight follows, which mustn't run any of them
+// again.
+fn fly_until(stop: Stop, time: Duration, actions: [Action]) -> List<Outcome> {
+  runs.keeping(() => {
+    var tracker = Tracker.new("N101", start)
+    for at, action in actions {
+      _ = tracker.defer("{at}", Thresholds { cycles: 1 }, follow_up(action))
+    }
+
+    firings = match stop {
+      :deadline => tasks.limit_waits(time, () => tracker.add_flight(flight))
+      :cancel =>
+        tasks.cancel_when(() => tracker.add_flight(flight), () => { _ = tasks.sleep(time) })
+    }
+
+    expect tracker.add_flight(flight).is_empty()
+    expect tracker.logbook.failed_steps()
+      == firings.filter(firing => firing.outcome != :done).map(firing => firing.step)
+    firings.map(firing => firing.outcome)
+  })
+}
+
+fn received() -> List<Text> { Inbox.received.map(crossing => crossing.step) }
+
+test "work orders whose turn comes after the time has run out were never sent" {
+  sim.set_max_delay(0ms)
+  expect fly_until(each(Stop.all), 3s, [Action.work_order; 4])
+    == [:done, order_in_doubt, order_unsent, order_unsent]
+  expect received() == ["0", "1"]
+}
+
+test "groundings whose turn comes after their 5 more seconds were never sent" {
+  sim.set_max_delay(0ms)
+  expect fly_until(each(Stop.all), 3500ms, [Action.grounding; 7])
+    == [:done, :done, :done, :done, grounding_in_doubt, grounding_unsent, grounding_unsent]
+  expect received() == ["0", "1", "2", "3", "4"]
 }
