@@ -208,3 +208,47 @@ test "groundings whose turn comes after their 5 more seconds were never sent" {
     == [:done, :done, :done, :done, grounding_in_doubt, grounding_unsent, grounding_unsent]
   expect received() == ["0", "1", "2", "3", "4"]
 }
+
+// The systems answer on whole seconds, so the stop often comes just as a request is to leave.
+type HalfSeconds = Int where 1 <= it <= 24
+
+test "a request is called never sent just when its system didn't receive it" (
+  stop: Stop,
+  time: HalfSeconds,
+  actions: List<Action>,
+) {
+  sim.set_max_delay(0ms)
+  for at, outcome in fly_until(stop, 500ms * time, actions) {
+    is_received = received().has("{at}")
+    match actions[at] {
+      :work_order => expect if is_received {
+        outcome == :done or outcome == order_in_doubt
+      } else {
+        outcome == order_unsent
+      }
+      :grounding => expect if is_received {
+        outcome == :done or outcome == grounding_in_doubt
+      } else {
+        outcome == grounding_unsent
+      }
+      :own => expect outcome == if is_received { :done } else { :failed("no time") }
+    }
+  }
+}
+
+// A request that's lost on its way did leave, so here one that wasn't received may be in doubt.
+test "whatever fails, a request that's called never sent doesn't arrive, even late" {
+  (stop, time) = (each(Stop.all), each(1s, 3s))
+  actions: List<Action> = [
+    :work_order,
+    :grounding,
+    :work_order,
+    :grounding,
+    :grounding,
+    :grounding,
+    :grounding,
+  ]
+  for at, outcome in simulate(() => fly_until(stop, time, actions)) {
+    if outcome == order_unsent or outcome == grounding_unsent { expect not received().has("{at}") }
+  }
+}
