@@ -12,6 +12,7 @@
 9. In one call, no ordinary step's action starts before every urgent one that's due has run.
 10. A step's mark, urgent or ordinary, never changes.
 11. No flight moves the calendar by more than 180 days.
+12. "Never sent" is never said of a request that the other system received.
 
 ## Other rules
 - Reaching a threshold is crossing it: a step that's due at 600 hours fires at 600.0, and one that's due on a date fires on that date.

@@ -52,7 +52,7 @@ A `Tracker` is for one aircraft. It holds code, so it lives inside a call of `ru
 
 **Mistyped dates.** A flight that's dated more than 180 days after the tracker's day fails with `TooFarAhead`, which gives both dates. It changes nothing and runs no action. A smaller slip isn't caught and can't be undone, so check the dates that people type. For an aircraft that's back from storage, call `advance_to` before its first flight. If several refusals apply, `OutOfRange` comes first, then `TooFarAhead`, then `OutOfTime`.
 
-**Deadlines.** If your task is already canceled or past its deadline, a call that would fire a step fails with `OutOfTime` and changes nothing. Make that call again later, with the same flight, step or day.
+**Deadlines.** If your task is already canceled or past its deadline, a call that would fire a step fails with `OutOfTime` and changes nothing. Make that call again later, with the same flight, step or day. If the time runs out during a call, its steps still count as fired. Those whose requests never left fail with "the work order was never sent" or "the grounding was never sent", so there's nothing to look for in the other system. A request that may have left fails with "no clear answer, so …".
 
 **Saving.** Save the logbook after each call, and read it with `json.decode_saved<Logbook>`, since `json.decode` would silently drop a threshold whose name is misspelled. Keep one tracker for an aircraft at a time. A tracker that's restored from an older logbook, as after a crash between an action and the save, runs that action again. So have your providers ignore a repeat of a crossing's `tail` and `step`.
 

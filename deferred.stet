@@ -302,11 +302,18 @@ pub port Grounding {
 }
 
 // Returns an action that opens a work order for `task`.
-pub fn open_work_order(task: Str) -> FollowUp uses WorkOrders {
+pub fn open_work_order(task: Str) -> FollowUp uses WorkOrders, tasks {
   crossing => {
-    claim WorkOrders.open.calls.size == 1
+    claim WorkOrders.open.calls.size == if can_send returned true { 1 } else { 0 }
     claim before WorkOrders.open(told, asked) { told == crossing and asked == task }
     claim succeeds == WorkOrders.open returned :opened
+    claim (fails ActionFailed { reason: "the work order was never sent" })
+      == (WorkOrders.open never called
+        or WorkOrders.open returned :not_opened("the work order was never sent"))
+
+    if not can_send() {
+      fail ActionFailed { reason: "the work order was never sent" }
+    }
 
     match WorkOrders.open(crossing, task) {
       :opened => {}
@@ -319,14 +326,22 @@ pub fn open_work_order(task: Str) -> FollowUp uses WorkOrders {
 }
 
 // Returns an action that grounds the tail.
-pub fn ground_tail(why: Str) -> FollowUp uses Grounding {
+pub fn ground_tail(why: Str) -> FollowUp uses Grounding, tasks {
   crossing => {
-    claim Grounding.ground.calls.size == 1
+    claim Grounding.ground.calls.size == if can_send returned true { 1 } else { 0 }
     claim before Grounding.ground(told, asked) { told == crossing and asked == why }
     claim succeeds == Grounding.ground returned :grounded
+    claim (fails ActionFailed { reason: "the grounding was never sent" })
+      == (Grounding.ground never called
+        or Grounding.ground returned :not_grounded("the grounding was never sent"))
 
     // An earlier action may have used up the caller's deadline, and this one gets no second try.
-    match as_cleanup(() => Grounding.ground(crossing, why)) {
+    answer = as_cleanup(() => {
+      if not can_send() { fail ActionFailed { reason: "the grounding was never sent" } }
+      Grounding.ground(crossing, why)
+    })
+
+    match answer {
       :grounded => {}
       :not_grounded(reason) => fail ActionFailed { reason }
       :timed_out | :canceled | :malformed | :cut_short(_) => fail ActionFailed {
@@ -365,6 +380,11 @@ claim never uses call_action except [run_action]
 // Whether this task has been canceled or is past its deadline, so that its requests aren't sent.
 // A claim can't name the calls of `tasks.is_canceled` either.
 fn is_out_of_time() -> Bool { tasks.is_canceled() }
+
+// Whether a request would leave now, which inside `as_cleanup` it would for 5 more seconds. An
+// action has to ask first, since a port answers `:canceled` whether or not its request had left.
+// This is apart from `is_out_of_time` so that claims can tell an action's check from its call's.
+fn can_send() -> Bool { not tasks.is_canceled() }
 
 // Whether this names the aircraft, a waiting step that its totals reach, and the thresholds that
 // are in force for that step.

@@ -21,12 +21,13 @@ FakeInbox is Inbox {
   fn receive(edit self, crossing: Crossing) { @received.push(crossing) }
 }
 
-// A system that works, and takes two seconds to answer.
+// A system that takes two seconds to answer, and only refuses in a simulation.
 type SteadySystem {}
 
 SteadySystem is Grounding {
   fn ground(self, crossing: Crossing, _why: Str) -> Grounding.ground {
     Inbox.receive(crossing)
+    if sim.should_fail("ground") { return :not_grounded("unknown tail") }
     if tasks.sleep(2s) is :woke { :grounded } else { :canceled }
   }
 }
@@ -34,6 +35,7 @@ SteadySystem is Grounding {
 SteadySystem is WorkOrders {
   fn open(self, crossing: Crossing, _task: Str) -> WorkOrders.open {
     Inbox.receive(crossing)
+    if sim.should_fail("open") { return :not_opened("no hangar") }
     if tasks.sleep(2s) is :woke { :opened } else { :canceled }
   }
 }

@@ -67,7 +67,8 @@ test "a grounding system that hangs is given up on after 30 seconds" {
 }
 
 test "a grounding is still sent when a work order has used up the caller's deadline" {
-  expect tasks.limit_waits(10s, () => fire(2, 100h, 1s)) == ([no_order, no_order, :done], 11s)
+  expect tasks.limit_waits(10s, () => fire(2, 100h, 1s))
+    == ([no_order, :failed("the work order was never sent"), :done], 11s)
 }
 
 test "a grounding that hangs keeps its caller 5 seconds past its deadline, and no longer" {
