@@ -62,15 +62,17 @@ A `Tracker` is for one aircraft. It holds code, so it lives inside a call of `ru
 - A new tracker has the tail and totals that it was given, and no steps. Its tail never changes.
 - `Thresholds.after` turns each interval that's given, even one of 0, into a threshold exactly that long after the first action, and adds no others. It's refused just when one would be out of range.
 - A flight adds exactly its hours and cycles. No call lowers either total, or turns the calendar back.
+- Only `advance_to` moves the calendar by more than 180 days. A flight that's in range is refused with `TooFarAhead` just when it's dated further ahead than that, and the refusal has the two dates.
 - A step fires in the call that first reaches any of its thresholds, and not before. Every waiting step has an action, and that call runs an action for it exactly once.
+- A call runs its actions, and returns their firings, in this order: the urgent steps and then the ordinary ones, each in the logbook's order. No ordinary action starts until every urgent one that's due has ended. A step has the mark that it was deferred with, and no call changes it.
 - An action is told the aircraft's tail and new totals, its step's id, and the thresholds in force, which are the extended ones after an extension.
 - The call returns how each action ended. A failure's reason is kept on its step, no later call changes it, and `failed_steps` lists each step that has one.
 - A step that has fired stays fired, and its action is gone.
 - A step is extended at most once, by exactly the grace that was granted. No threshold is ever earlier than the original, or later than the original plus the margin.
 - An extension is accepted exactly when the step is waiting and unextended, and the grace is within the margin, moves a threshold and stays in range.
 - A call that's refused leaves the logbook as it was. The reason that `defer` or `extend` gives is true.
-- No action runs until its call has checked that the task has time. `OutOfTime` is the answer just when that check fails and a step would have fired.
-- `open_work_order` and `ground_tail` each ask their port once, with the crossing and the text that they were given, and succeed just when it says yes in time.
+- No action runs until its call has checked that the task has time. `OutOfTime` is the answer just when that check fails, a step would have fired and no other refusal applies.
+- `open_work_order` and `ground_tail` each ask their port once if they find that they have time, and otherwise not at all. They pass it the crossing and the text that they were given, and succeed just when it says yes in time. They say "never sent" just when they didn't ask, unless your provider gives those same words as its reason to refuse.
 - Every logbook reads back unchanged from its JSON, and a tracker is restored with just the logbook that it was given.
 
 **Where the proofs stop.** They're about one tracker, and about calls that return and aren't canceled partway. They don't see what your own actions and providers do, or whether you saved the latest logbook. Those that involve an action are proved for the actions that this package and its demo pass. The calendar's arithmetic is that of Stet's `time`. If an action panics or never ends, the ones after it don't run.
@@ -78,13 +80,13 @@ A `Tracker` is for one aircraft. It holds code, so it lives inside a call of `ru
 ## What's only tested
 - The one line that calls an action. The proofs count and read the calls of `call_action`, which holds it.
 - That the action which runs is the one that was stored with its step, or that `restore` was given for its id, and that `restore` accepts every logbook.
-- That actions run in the order that they were deferred. It's only proved that a flight picks its steps in the logbook's order.
-- The ports' 30 seconds, that the check for time notices a cancel or a deadline, and that a grounding is still sent when the deadline passes during a call. All are on simulated time. Lost and late calls are simulated too.
+- That the logbook keeps its steps, and lists the failed ones, in the order that they were deferred.
+- The ports' 30 seconds, that the checks for time notice a cancel or a deadline, so that a request with no time to leave isn't called doubtful, and that a grounding is still sent for 5 seconds after the deadline passes during a call. All are on simulated time. Lost and late calls are simulated too.
 - That an importer can't copy a tracker, use it from two tasks or change its logbook. The compiler refuses each, and test/misuse.sh checks that it still does. Nothing stops one from restoring a second tracker from the same logbook, and both would then run its actions.
-- The names and layout of the JSON, the fakes, and that a program needs only the one grant (slow/importer.sh, which the gate leaves out).
+- The names and layout of the JSON, that a logbook without marks opens, the fakes, and that a program needs only the one grant (slow/importer.sh, which the gate leaves out).
 - Size: test/lifetime.stet flies 100,000 flights past 2,000 steps in about a second. Each flight looks at every step.
 
-The tracker is also compared with a model, on generated calls and restarts, and on each way to extend a step and then reach it. That covers which actions run, their order, what they're told, and every step's record.
+The tracker is also compared with a model, on generated calls and restarts, on each way to extend a step and then reach it, and on each mix of marks among four steps. That covers which actions run, their order, what they're told, and every step's record.
 
 ## What's checked at run time
-Reading a logbook rejects one with a step that's beyond its margin, that's due and hasn't fired, or that fired early: short of its thresholds, or at totals that the aircraft hasn't reached. It can't notice an edit that leaves a possible logbook, such as a step or an extension that was taken out.
+Reading a logbook rejects one with a step that's beyond its margin, that's due and hasn't fired, or that fired early: short of its thresholds, or at totals that the aircraft hasn't reached. It can't notice an edit that leaves a possible logbook, such as a step, an extension or an urgent mark that was taken out.

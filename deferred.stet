@@ -204,6 +204,9 @@ pub fn Tracker.add_flight(edit self, flight: Flight) -> List<Firing>
   }
 
   claim if succeeds { reports_each_action(result, @logbook) }
+  claim if succeeds {
+    is_in_order(result, (old @logbook).firing_order(@logbook.totals))
+  }
 
   @move_to(@logbook.totals.plus(flight))
 }
@@ -226,6 +229,9 @@ pub fn Tracker.advance_to(edit self, day: Date) -> List<Firing> fails OutOfTime 
   }
 
   claim if succeeds { reports_each_action(result, @logbook) }
+  claim if succeeds {
+    is_in_order(result, (old @logbook).firing_order(@logbook.totals))
+  }
 
   @move_to(@logbook.totals.as_of(day))
 }
@@ -244,7 +250,11 @@ fn Tracker.move_to(edit self, totals: Totals) -> List<Firing> fails OutOfTime {
     crossing.totals == totals and crossing.is_due_in(old @logbook)
   }
 
+  claim before call_action(crossing, _) { not crossing.holds_up_urgent_step(old @logbook) }
   claim if succeeds { reports_each_action(result, @logbook) }
+  claim if succeeds {
+    is_in_order(result, (old @logbook).firing_order(@logbook.totals))
+  }
 
   if is_out_of_time() and @logbook.would_fire_any(totals) { fail OutOfTime {} }
 
@@ -260,6 +270,7 @@ fn Tracker.move_to(edit self, totals: Totals) -> List<Firing> fails OutOfTime {
       run_action(other).calls.size == fired[..at].count(each => each == other)
     }
 
+    invariant run_action.calls.size == at
     invariant reports_each_action(firings, @logbook)
     invariant firings.size == at
       and every earlier in 0..at { firings[earlier].step == fired[earlier] }
@@ -276,7 +287,8 @@ fn Tracker.move_to(edit self, totals: Totals) -> List<Firing> fails OutOfTime {
     follow_up = @follow_ups.swap_remove(id) else panic("each waiting step has an action")
     prove run_action.calls.size == at
     firing = run_action(id, follow_up, edit @logbook)
-    prove run_action.calls.size == at + 1 and run_action.calls[at].result == firing
+    prove run_action.calls.size == at + 1
+    prove run_action.calls[at].result == firing
     firings.push(firing)
 
     // The earlier firings are of other steps, so this action left their records alone.
@@ -414,4 +426,8 @@ spec fn reports_each_action(firings: [Firing], logbook: Logbook) -> Bool {
   run_action.calls.size == firings.size
     and (every at, firing in firings { run_action.calls[at].result == firing })
     and every firing in firings { firing.is_recorded_in(logbook) }
+}
+
+spec fn is_in_order(firings: [Firing], ids: [Text]) -> Bool {
+  firings.size == ids.size and every at, firing in firings { firing.step == ids[at] }
 }

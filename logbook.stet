@@ -99,10 +99,12 @@ internal fn Logbook.move_to(edit self, totals: Totals) -> List<Text> {
     result.count(each => each == id) == if (old self).would_fire(id, totals) { 1 } else { 0 }
   }
 
-  // The urgent ones come first, and each group is in the order that they were deferred.
-  claim result
-    == (old self).due_steps(totals, is_urgent: true)
-      + (old self).due_steps(totals, is_urgent: false)
+  claim result == (old self).firing_order(totals)
+  claim every at in 0..result.size {
+    every later in at..result.size {
+      if (old self).is_urgent(result[later]) { (old self).is_urgent(result[at]) }
+    }
+  }
 
   @totals = totals
   var urgent = List<Text>(), ordinary = List<Text>()
@@ -116,6 +118,8 @@ internal fn Logbook.move_to(edit self, totals: Totals) -> List<Text> {
     if step.is_urgent { urgent.push(id) } else { ordinary.push(id) }
   }
 
+  prove urgent == (old self).due_steps(totals, is_urgent: true)
+  prove ordinary == (old self).due_steps(totals, is_urgent: false)
   urgent + ordinary
 }
 
@@ -170,6 +174,12 @@ internal spec fn Logbook.follows(self, before: Logbook) -> Bool {
 
 internal spec fn Logbook.would_fire(self, id: Str, totals: Totals) -> Bool {
   @steps.get(id) is some(step) and step.is_due_at(totals)
+}
+
+// The urgent steps that are due and then the ordinary ones, each in the order that they were
+// deferred.
+internal spec fn Logbook.firing_order(self, totals: Totals) -> [Text] {
+  @due_steps(totals, is_urgent: true) + @due_steps(totals, is_urgent: false)
 }
 
 spec fn Logbook.due_steps(self, totals: Totals, is_urgent: Bool) -> [Text] {
