@@ -9,7 +9,7 @@
 6. A call that's refused changes nothing.
 7. An action's failure is never lost: it's returned, and stays on its step.
 8. A call that begins after its task was canceled, or past its deadline, uses up no step.
-9. In one call, no ordinary step's action starts before every urgent one that's due has run.
+9. In one call, no ordinary step's action starts before every urgent one that's due has run, and each due step still fires exactly once.
 10. A step's mark, urgent or ordinary, never changes.
 11. No flight moves the calendar by more than 180 days.
 12. "Never sent" is never said of a request that the other system received.
@@ -24,5 +24,5 @@
 - Grace for a kind of threshold that a step doesn't have is ignored, as long as it's within the margin. An extension that would move nothing is refused, and doesn't use up the step's one extension.
 - Months that end in a shorter month end on its last day, so twelve months after 29 February is 28 February.
 - The work-order and grounding ports have 30 seconds to answer. After that the action has failed, and its reason says that the request may still have gone through.
-- If the caller's own deadline passes during a call, or its task is canceled then, the work orders that are left fail unsent. The groundings that are left share 5 more seconds, and any whose turn comes after those fails unsent too.
+- If the caller's own deadline passes during a call, or its task is canceled then, the work orders that are left are never sent, even urgent ones. The groundings that are left share 5 more seconds, and any whose turn comes after those is never sent either.
 - Hours or cycles that don't fit in 64 bits, and dates after the year 9999, are refused.

@@ -100,6 +100,8 @@ internal fn Logbook.move_to(edit self, totals: Totals) -> List<Text> {
   }
 
   claim result == (old self).firing_order(totals)
+
+  // No urgent step comes after an ordinary one.
   claim every at in 0..result.size {
     every later in at..result.size {
       if (old self).is_urgent(result[later]) { (old self).is_urgent(result[at]) }
