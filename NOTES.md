@@ -2,7 +2,7 @@
 
 ## Rules that must always hold
 1. Adding a flight never lowers the aircraft's hours or cycles, and the calendar never goes back.
-2. No step is missed: its action fires as soon as any one of its thresholds is reached, and not before.
+2. No step is missed: its action fires as soon as any one of its thresholds is reached, and not before. The one exception is a step that was signed off first.
 3. No step's action fires twice, and a step that has fired is never due again.
 4. A step is extended at most once.
 5. An extended threshold is never more than the original plus the directive's margin.
@@ -13,11 +13,21 @@
 10. A step's mark, urgent or ordinary, never changes.
 11. No flight moves the calendar by more than 180 days.
 12. "Never sent" is never said of a request that the other system received.
+13. Once a step is signed off, its action never runs for it, and its sign-off never changes.
+14. Until a final sign-off, a repeating inspection always has exactly one step that isn't signed off, also across restarts.
+15. A repeat's original thresholds are exactly its intervals after the work that was last signed off.
+16. No sign-off is ahead of the tracker's totals, or behind the sign-off that deferred its step.
 
 ## Other rules
 - Reaching a threshold is crossing it: a step that's due at 600 hours fires at 600.0, and one that's due on a date fires on that date.
 - An action that failed, or was never sent, isn't run again. Its step counts as fired, and someone follows it up by hand.
-- A step that has fired can't be extended.
+- A step that has fired or is signed off can't be extended. If it's both, the reason is "signed off".
+- A sign-off fires nothing but the next step, so a task that's out of time can still make one whose next step isn't due.
+- A step that doesn't repeat can be signed off as final too. The mark is kept, and changes nothing.
+- A sign-off may be at the very totals of the one before it. Its next step is then due at the same original thresholds.
+- Paperwork that's several intervals late defers one next step, which fires once. The intervals that were missed get no steps of their own.
+- An interval that's too long ever to fit isn't refused when its step is deferred. Only a final sign-off of that step is then accepted.
+- An id that was given to `defer` is a first step's id, whatever it looks like, so the step after such an "A #2" is "A #2 #2".
 - An extension stands, even if a flight that's logged later had crossed the original threshold. That flight counts against the extended thresholds.
 - The package doesn't limit or isolate an importer's own action. The actions after one that hangs or panics wait without limit, or never run.
 - A flight that's given twice counts twice.
