@@ -16,6 +16,8 @@ pub type Logbook = logbook.Logbook
 pub type DeferRefusal = logbook.DeferRefusal
 pub type Step = step.Step
 pub type ExtendRefusal = step.ExtendRefusal
+pub type SignOff = step.SignOff
+pub type SignOffRefusal = step.SignOffRefusal
 
 pub type Thresholds = thresholds.Thresholds
 pub type Grace = thresholds.Grace
@@ -54,7 +56,8 @@ OutOfTime is Shown {
 // One aircraft's steps and their actions. It holds later functions, so it lives inside a scope such
 // as `runs.keeping`. It's unique because a copy would run each action a second time.
 pub unique type Tracker { pub readonly logbook: Logbook, follow_ups: Map<Text, FollowUp> }
-  // Every waiting step has an action, and a step that has fired has none left to run.
+  // Every waiting step has an action, and a step that has fired or is signed off has none left to
+  // run.
   claim every id: Text { @follow_ups.has(id) == @logbook.is_waiting(id) }
   claim every method { @logbook.continues(old @logbook) }
   // The calendar can't be turned back, so only a day that comes from a clock may move it far.
@@ -64,6 +67,10 @@ pub unique type Tracker { pub readonly logbook: Logbook, follow_ups: Map<Text, F
   // An action gets one try, so no call spends that without first finding that it has time.
   claim every pub method {
     before run_action(_, _, _) { is_out_of_time returned false }
+  }
+  // Work that's been done never grounds the tail or opens a work order.
+  claim every pub method {
+    before call_action(crossing, _) { not (old @logbook).is_signed_off(crossing.step) }
   }
   // An ordinary action may take any time, so no urgent one is ever left waiting behind it.
   claim every pub method {
@@ -91,7 +98,7 @@ pub fn Tracker.restore<E>(
 
   var follow_ups = Map<Text, FollowUp>()
   for id, step in saved.steps {
-    if not step.has_fired() { follow_ups[id] = follow_up_for(id) }
+    if step.is_waiting() { follow_ups[id] = follow_up_for(id) }
   }
 
   Tracker { logbook: saved, follow_ups }
@@ -159,6 +166,7 @@ pub fn Tracker.extend(edit self, id: Str, grace: Grace) fails ExtendRefusal {
   claim match (old @logbook.steps).get(id) {
     none => fails :unknown_step
     some(step) => not (fails :unknown_step)
+      and (fails :signed_off) == (step.sign_off is not none)
       and (if fails :already_fired { step.fired_at is not none })
       and (if fails :already_extended { step.thresholds != step.original })
       and (if fails :beyond_margin {
@@ -171,6 +179,20 @@ pub fn Tracker.extend(edit self, id: Str, grace: Grace) fails ExtendRefusal {
   }
 
   @logbook.extend(id, grace)
+}
+
+// Records that a step's work was done at these totals, which may be behind the tracker's. If the
+// step is still waiting, it never fires.
+pub fn Tracker.sign_off(edit self, id: Str, done_at: Totals) fails SignOffRefusal {
+  claim if fails { identical(@logbook, old @logbook) }
+  claim if succeeds {
+    @logbook.steps[id].is_sign_off_of((old @logbook.steps)[id], SignOff { done_at })
+  }
+
+  claim @logbook.changed_only(id, old @logbook)
+
+  @logbook.sign_off(id, SignOff { done_at })
+  _ = @follow_ups.swap_remove(id)
 }
 
 // Adds a flight, and runs the action of each step that it makes due, the urgent ones first. An

@@ -3,15 +3,15 @@
 // running its action.
 
 import json { Json }
-import ./step { ExtendRefusal, Step }
+import ./step { ExtendRefusal, SignOff, SignOffRefusal, Step }
 import ./thresholds { Grace, Thresholds }
 import ./totals { Totals }
 
 pub type Logbook {
   pub readonly tail: Text,
   pub readonly totals: Totals,
-  // By id, in the order that they were deferred. A step stays here once it has fired, so that its
-  // id can't be deferred again.
+  // By id, in the order that they were deferred. A step stays here once it has fired or is signed
+  // off, so that its id can't be deferred again.
   pub readonly steps: Map<Text, Step>,
 }
   // No step is left waiting once the aircraft has reached one of its thresholds.
@@ -19,6 +19,10 @@ pub type Logbook {
   // No step has fired at totals that are still to come, which would keep its action from running.
   claim every _, step in @steps {
     if step.fired_at is some(then) { @totals.is_at_least(then) }
+  }
+  // No work is signed off before the aircraft has got that far.
+  claim every _, step in @steps {
+    if step.sign_off is some(sign_off) { @totals.is_at_least(sign_off.done_at) }
   }
   claim every method { @continues(old self) }
 
@@ -88,6 +92,17 @@ internal fn Logbook.extend(edit self, id: Str, grace: Grace) fails ExtendRefusal
   step.extend(grace)
 }
 
+internal fn Logbook.sign_off(edit self, id: Str, sign_off: SignOff) fails SignOffRefusal {
+  claim if fails { identical(self, old self) }
+  claim if succeeds { @steps[id].is_sign_off_of((old @steps)[id], sign_off) }
+  claim @changed_only(id, old self)
+
+  edit step = @steps.get(id) else fail :unknown_step
+  if step.is_signed_off() { fail :already_signed_off }
+  if @totals.is_behind(sign_off.done_at) { fail :ahead_of_tracker }
+  step.note_sign_off(sign_off)
+}
+
 // Takes the aircraft to these totals. Returns the ids of the steps that they fired, in the order
 // that their actions are to run.
 internal fn Logbook.move_to(edit self, totals: Totals) -> List<Text> {
@@ -128,7 +143,7 @@ internal fn Logbook.move_to(edit self, totals: Totals) -> List<Text> {
 internal fn Logbook.would_fire_any(self, totals: Totals) -> Bool {
   claim result == any id: Text { @would_fire(id, totals) }
 
-  @steps.any((_, step) => not step.has_fired() and step.thresholds.is_crossed_by(totals))
+  @steps.any((_, step) => step.is_waiting() and step.thresholds.is_crossed_by(totals))
 }
 
 internal fn Logbook.note_failure(edit self, id: Str, reason: Str) {
@@ -139,13 +154,19 @@ internal fn Logbook.note_failure(edit self, id: Str, reason: Str) {
   @steps[id].note_failure(reason)
 }
 
-// Returns the ids of the steps whose actions failed, which someone has to follow up by hand.
+// Returns the ids of the steps whose actions failed and that aren't signed off, which someone has
+// to follow up by hand.
 pub fn Logbook.failed_steps(self) -> List<Text> {
   claim every id: Text {
-    result.has(id) == (@steps.get(id) is some(step) and step.failure is not none)
+    result.has(id)
+      == (@steps.get(id) is some(step) and step.failure is not none and step.sign_off is none)
   }
 
-  @steps.filter_map((id, step) => if step.failure is none { none } else { id })
+  @steps.filter_map((id, step) => if step.failure is none or step.is_signed_off() {
+    none
+  } else {
+    id
+  })
 }
 
 internal spec fn Logbook.changed_only(self, id: Str, before: Logbook) -> Bool {
@@ -165,6 +186,7 @@ internal spec fn Logbook.has_new_step(
     and step.margin == margin
     and step.is_urgent == is_urgent
     and step.thresholds == due
+    and step.sign_off is none
     and step.fired_at == if due.is_ahead_of(@totals) { none } else { some(@totals) }
 }
 
@@ -189,15 +211,19 @@ spec fn Logbook.due_steps(self, totals: Totals, is_urgent: Bool) -> [Text] {
 }
 
 internal spec fn Logbook.is_waiting(self, id: Str) -> Bool {
-  @steps.get(id) is some(step) and step.fired_at is none
+  @steps.get(id) is some(step) and step.fired_at is none and step.sign_off is none
+}
+
+internal spec fn Logbook.is_signed_off(self, id: Str) -> Bool {
+  @steps.get(id) is some(step) and step.sign_off is not none
 }
 
 internal spec fn Logbook.is_urgent(self, id: Str) -> Bool {
   @steps.get(id) is some(step) and step.is_urgent
 }
 
-// It's the same aircraft, no total has gone down, and no step, firing, failure or extension has
-// been lost or changed.
+// It's the same aircraft, no total has gone down, and no step, firing, failure, extension or
+// sign-off has been lost or changed.
 internal spec fn Logbook.continues(self, before: Logbook) -> Bool {
   @tail == before.tail
     and @totals.is_at_least(before.totals)

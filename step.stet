@@ -12,10 +12,12 @@ pub type Step {
   pub readonly is_urgent: Bool = false,
   // The thresholds in force. They differ from the original ones once the step has been extended.
   pub readonly thresholds: Thresholds,
-  // The aircraft's totals when the step fired, or none while it's waiting.
+  // The aircraft's totals when the step fired, or none if it hasn't.
   pub readonly fired_at: Totals? = none,
   // Why the step's action failed, if it did.
   pub readonly failure: Text? = none,
+  // A step is waiting until it fires or is signed off.
+  pub readonly sign_off: SignOff? = none,
 }
   claim @original != Thresholds {}
   claim @thresholds.is_within(@original, @margin)
@@ -24,8 +26,26 @@ pub type Step {
 
 pub Step is Json
 
+// A planner's word that a step's work was done, and the aircraft's totals when it was.
+pub data SignOff { done_at: Totals }
+
+SignOff is Json
+
+pub type SignOffRefusal = unknown_step | already_signed_off | ahead_of_tracker
+
+SignOffRefusal is Shown {
+  fn text(self) -> Text {
+    match self {
+      :unknown_step => "the aircraft has no step with that id"
+      :already_signed_off => "the step is already signed off"
+      :ahead_of_tracker => "the hours, cycles or day are ahead of the tracker's"
+    }
+  }
+}
+
 pub type ExtendRefusal =
   | unknown_step
+  | signed_off
   | already_fired
   | already_extended
   | beyond_margin
@@ -36,6 +56,7 @@ ExtendRefusal is Shown {
   fn text(self) -> Text {
     match self {
       :unknown_step => "the aircraft has no step with that id"
+      :signed_off => "the step is signed off"
       :already_fired => "the step has already fired"
       :already_extended => "the step has already had its one extension"
       :beyond_margin => "the extension is more than the directive's margin"
@@ -53,13 +74,15 @@ internal fn Step.new(due: Thresholds, margin: Grace, is_urgent: Bool = false) ->
 
 pub fn Step.has_fired(self) -> Bool { @fired_at is not none }
 pub fn Step.is_extended(self) -> Bool { @thresholds != @original }
+pub fn Step.is_signed_off(self) -> Bool { @sign_off is not none }
+pub fn Step.is_waiting(self) -> Bool { not @has_fired() and not @is_signed_off() }
 
 // Marks the step as fired if it's due, and returns whether this call did so.
 internal fn Step.fire_if_due(edit self, totals: Totals) -> Bool {
   claim result == (old self).is_due_at(totals)
   claim @follows(old self, totals) and @failure == old @failure
 
-  if @has_fired() or not @thresholds.is_crossed_by(totals) { return false }
+  if not @is_waiting() or not @thresholds.is_crossed_by(totals) { return false }
   @fired_at = totals
   true
 }
@@ -68,6 +91,7 @@ internal fn Step.extend(edit self, grace: Grace) fails ExtendRefusal {
   claim succeeds == (old self).may_extend_by(grace)
   claim if succeeds { @is_extension_of(old self, grace) } else { self == old self }
 
+  if @is_signed_off() { fail :signed_off }
   if @has_fired() { fail :already_fired }
   if @is_extended() { fail :already_extended }
   if not grace.is_within(@margin) { fail :beyond_margin }
@@ -84,19 +108,27 @@ internal fn Step.note_failure(edit self, reason: Str) {
   @failure = reason
 }
 
+internal fn Step.note_sign_off(edit self, sign_off: SignOff) {
+  require not @is_signed_off()
+
+  @sign_off = sign_off
+}
+
 internal spec fn Step.is_due_at(self, totals: Totals) -> Bool {
-  @fired_at is none and not @thresholds.is_ahead_of(totals)
+  @fired_at is none and @sign_off is none and not @thresholds.is_ahead_of(totals)
 }
 
 // Whether this is what `before` becomes when the aircraft reaches `totals`.
 internal spec fn Step.follows(self, before: Step, totals: Totals) -> Bool {
   @has_same_terms(before)
     and @thresholds == before.thresholds
+    and @sign_off == before.sign_off
     and @fired_at == if before.is_due_at(totals) { some(totals) } else { before.fired_at }
 }
 
 internal spec fn Step.may_extend_by(self, grace: Grace) -> Bool {
   @fired_at is none
+    and @sign_off is none
     and @thresholds == @original
     and grace.hours <= @margin.hours
     and grace.cycles <= @margin.cycles
@@ -108,18 +140,31 @@ internal spec fn Step.may_extend_by(self, grace: Grace) -> Bool {
 internal spec fn Step.is_extension_of(self, before: Step, grace: Grace) -> Bool {
   @has_same_terms(before)
     and @fired_at is none
+    and @sign_off is none
     and @thresholds != @original
     and @thresholds.is_moved(@original, grace)
 }
 
+// Whether this is `before` with a sign-off, and no other change.
+internal spec fn Step.is_sign_off_of(self, before: Step, sign_off: SignOff) -> Bool {
+  @has_same_terms(before)
+    and @thresholds == before.thresholds
+    and @fired_at == before.fired_at
+    and @failure == before.failure
+    and @sign_off == sign_off
+}
+
 // What no change to a logbook may undo: the terms that the step was deferred on, a firing, a
-// failure and an extension.
+// failure, an extension and a sign-off. A step that's signed off doesn't fire or move either.
 internal spec fn Step.continues(self, before: Step) -> Bool {
   @has_same_terms(before)
     and (if before.fired_at is not none { @fired_at == before.fired_at })
     and (if before.failure is not none { @failure == before.failure })
     and (if before.fired_at is not none or before.thresholds != before.original {
       @thresholds == before.thresholds
+    })
+    and (if before.sign_off is some(sign_off) {
+      @sign_off == sign_off and @fired_at == before.fired_at and @thresholds == before.thresholds
     })
 }
 

@@ -55,6 +55,13 @@ internal fn Totals.as_of(self, day: Date) -> Totals {
   if day > @day { Totals { ..self, day } } else { self }
 }
 
+// Whether any one of the hours, cycles and day is, so two totals can each be behind the other.
+internal fn Totals.is_behind(self, other: Totals) -> Bool {
+  claim result == not @is_at_least(other)
+
+  @hours < other.hours or @cycles < other.cycles or @day < other.day
+}
+
 internal spec fn Totals.has_room_for(self, flight: Flight) -> Bool {
   @hours.units + flight.hours.units <= Int.max_value()
     and @cycles + flight.cycles <= Int.max_value()
