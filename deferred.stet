@@ -22,6 +22,7 @@ pub type SignOffRefusal = step.SignOffRefusal
 pub type Thresholds = thresholds.Thresholds
 pub type Grace = thresholds.Grace
 pub type CalendarTime = thresholds.CalendarTime
+pub type Intervals = thresholds.Intervals
 
 pub type Hours = totals.Hours
 pub type Cycles = totals.Cycles
@@ -115,15 +116,19 @@ pub fn Tracker.defer(
   take follow_up: FollowUp,
   margin: Grace = Grace {},
   is_urgent: Bool = false,
+  repeat: Intervals? = none,
 ) -> Firing? fails DeferRefusal | OutOfTime uses tasks {
   spec is_new = not (old @logbook.steps).has(id)
   spec is_overdue = not due.is_ahead_of(old @logbook.totals)
+  spec is_bad_repeat = repeat is some(intervals) and not intervals.are_positive()
 
-  claim fails == (not is_new or due == Thresholds {} or (fails OutOfTime {}))
-  claim (fails OutOfTime {}) == (is_new and is_overdue and is_out_of_time returned true)
+  claim fails == (not is_new or due == Thresholds {} or is_bad_repeat or (fails OutOfTime {}))
+  claim (fails OutOfTime {})
+    == (is_new and is_overdue and not is_bad_repeat and is_out_of_time returned true)
+  claim (fails :bad_repeat) == (is_new and due != Thresholds {} and is_bad_repeat)
   claim (fails :duplicate_id) == (old @logbook.steps).has(id)
   claim if fails { identical(@logbook, old @logbook) }
-  claim if succeeds { @logbook.has_new_step(id, due, margin, is_urgent) }
+  claim if succeeds { @logbook.has_new_step(id, due, margin, is_urgent, repeat) }
   claim @logbook.changed_only(id, old @logbook)
   claim run_action.calls.size
     == if succeeds and not due.is_ahead_of(@logbook.totals) { 1 } else { 0 }
@@ -143,11 +148,13 @@ pub fn Tracker.defer(
     }
   }
 
-  if is_out_of_time() and due.is_crossed_by(@logbook.totals) and not @logbook.steps.has(id) {
-    fail OutOfTime {}
+  @logbook.check_defer(id, due, repeat)
+  if is_out_of_time() and due.is_crossed_by(@logbook.totals) { fail OutOfTime {} }
+
+  if @logbook.defer(id, due, margin, is_urgent, repeat) {
+    return run_action(id, follow_up, edit @logbook)
   }
 
-  if @logbook.defer(id, due, margin, is_urgent) { return run_action(id, follow_up, edit @logbook) }
   @follow_ups[id] = follow_up
   none
 }

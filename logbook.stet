@@ -4,7 +4,7 @@
 
 import json { Json }
 import ./step { ExtendRefusal, SignOff, SignOffRefusal, Step }
-import ./thresholds { Grace, Thresholds }
+import ./thresholds { Grace, Intervals, Thresholds }
 import ./totals { Totals }
 
 pub type Logbook {
@@ -42,19 +42,28 @@ pub proof fn reads_back(logbook: Logbook) {
   proof maps_go_by_entries()
 }
 
-pub type DeferRefusal = duplicate_id | no_threshold
+pub type DeferRefusal = duplicate_id | no_threshold | bad_repeat
 
 DeferRefusal is Shown {
   fn text(self) -> Text {
     match self {
       :duplicate_id => "the aircraft already has a step with that id"
       :no_threshold => "the step has no threshold, so it would never be due"
+      :bad_repeat => "a repeat needs at least one interval, and none may be 0"
     }
   }
 }
 
 internal fn Logbook.new(tail: Str, totals: Totals) -> Logbook {
   Logbook { tail, totals, steps: Map() }
+}
+
+// Fails with the first reason that there is to refuse this step.
+internal fn Logbook.check_defer(self, id: Str, due: Thresholds, repeat: Intervals?)
+    fails DeferRefusal {
+  if @steps.has(id) { fail :duplicate_id }
+  if due.is_empty() { fail :no_threshold }
+  if repeat is some(intervals) and not intervals.can_repeat() { fail :bad_repeat }
 }
 
 // Adds a step, and returns whether it fired at once. Refusing a step that's already overdue would
@@ -65,18 +74,21 @@ internal fn Logbook.defer(
   due: Thresholds,
   margin: Grace,
   is_urgent: Bool = false,
+  repeat: Intervals? = none,
 ) -> Bool fails DeferRefusal {
-  claim fails == ((old @steps).has(id) or due == Thresholds {})
+  claim fails
+    == ((old @steps).has(id)
+      or due == Thresholds {}
+      or (repeat is some(intervals) and not intervals.are_positive()))
   claim if fails { identical(self, old self) }
   claim if succeeds {
-    @has_new_step(id, due, margin, is_urgent) and result == @steps[id].has_fired()
+    @has_new_step(id, due, margin, is_urgent, repeat) and result == @steps[id].has_fired()
   }
 
   claim @changed_only(id, old self)
 
-  if @steps.has(id) { fail :duplicate_id }
-  if due.is_empty() { fail :no_threshold }
-  var step = Step.new(due, margin, is_urgent)
+  @check_defer(id, due, repeat)
+  var step = Step.new(due, margin, is_urgent, repeat)
   has_fired = step.fire_if_due(@totals)
   @steps[id] = step
   has_fired
@@ -180,11 +192,13 @@ internal spec fn Logbook.has_new_step(
   due: Thresholds,
   margin: Grace,
   is_urgent: Bool,
+  repeat: Intervals?,
 ) -> Bool {
   @steps.get(id) is some(step)
     and step.original == due
     and step.margin == margin
     and step.is_urgent == is_urgent
+    and step.repeat == repeat
     and step.thresholds == due
     and step.sign_off is none
     and step.fired_at == if due.is_ahead_of(@totals) { none } else { some(@totals) }

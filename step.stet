@@ -1,7 +1,7 @@
 // One deferred step of a directive, without its action.
 
 import json { Json }
-import ./thresholds { Grace, Thresholds }
+import ./thresholds { Grace, Intervals, Thresholds }
 import ./totals { Totals }
 
 pub type Step {
@@ -10,6 +10,7 @@ pub type Step {
   pub readonly margin: Grace,
   // A logbook that was saved without this mark has only ordinary steps.
   pub readonly is_urgent: Bool = false,
+  pub readonly repeat: Intervals? = none,
   // The thresholds in force. They differ from the original ones once the step has been extended.
   pub readonly thresholds: Thresholds,
   // The aircraft's totals when the step fired, or none if it hasn't.
@@ -23,6 +24,7 @@ pub type Step {
   claim @thresholds.is_within(@original, @margin)
   claim if @fired_at is some(totals) { not @thresholds.is_ahead_of(totals) }
   claim if @failure is not none { @fired_at is not none }
+  claim if @repeat is some(intervals) { intervals.are_positive() }
 
 pub Step is Json
 
@@ -66,10 +68,16 @@ ExtendRefusal is Shown {
   }
 }
 
-internal fn Step.new(due: Thresholds, margin: Grace, is_urgent: Bool = false) -> Step {
+internal fn Step.new(
+  due: Thresholds,
+  margin: Grace,
+  is_urgent: Bool = false,
+  repeat: Intervals? = none,
+) -> Step {
   require not due.is_empty()
+  require if repeat is some(intervals) { intervals.can_repeat() }
 
-  Step { original: due, margin, is_urgent, thresholds: due }
+  Step { original: due, margin, is_urgent, repeat, thresholds: due }
 }
 
 pub fn Step.has_fired(self) -> Bool { @fired_at is not none }
@@ -169,5 +177,8 @@ internal spec fn Step.continues(self, before: Step) -> Bool {
 }
 
 spec fn Step.has_same_terms(self, other: Step) -> Bool {
-  @original == other.original and @margin == other.margin and @is_urgent == other.is_urgent
+  @original == other.original
+    and @margin == other.margin
+    and @is_urgent == other.is_urgent
+    and @repeat == other.repeat
 }

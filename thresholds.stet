@@ -16,6 +16,11 @@ Grace is Json
 
 pub type CalendarTime = days(Size) | months(Size)
 
+// How long after its work was done a step is due again, at whichever of these comes first.
+pub data Intervals { hours: Hours? = none, cycles: Cycles? = none, calendar: CalendarTime? = none }
+
+Intervals is Json
+
 // Turns a directive's "600 hours, 400 cycles or twelve months after the first action" into
 // thresholds. If the month that it ends in is too short, the date is that month's last day.
 pub fn Thresholds.after(
@@ -89,6 +94,17 @@ pub fn Thresholds.is_crossed_by(self, totals: Totals) -> Bool {
     or (@day is some(day) and totals.day >= day)
 }
 
+// With no interval a repeat would never be due, and with one of 0 it would be due as soon as its
+// work was done.
+internal fn Intervals.can_repeat(self) -> Bool {
+  claim result == @are_positive()
+
+  self != Intervals {}
+    and @hours != 0
+    and @cycles != 0
+    and @calendar is not some(:days(0) | :months(0))
+}
+
 internal fn Grace.is_within(self, margin: Grace) -> Bool {
   @hours <= margin.hours and @cycles <= margin.cycles and @days <= margin.days
 }
@@ -120,6 +136,14 @@ spec fn CalendarTime.ends_by_9999(self, start: Date) -> Bool {
       start.day_number() + count <= Date { year: 9999, month: 12, day: 31 }.day_number()
     :months(count) => start.year * 12 + start.month + count <= 9999 * 12 + 12
   }
+}
+
+// Whether there's at least one interval, and each that there is is more than 0.
+internal spec fn Intervals.are_positive(self) -> Bool {
+  (@hours is not none or @cycles is not none or @calendar is not none)
+    and (if @hours is some(hours) { hours > 0 })
+    and (if @cycles is some(cycles) { cycles > 0 })
+    and (if @calendar is some(:days(count) | :months(count)) { count > 0 })
 }
 
 // Whether the aircraft is still short of every threshold.

@@ -70,7 +70,7 @@ const old_logbook =
 test "an older logbook opens, and its waiting and failed steps can be signed off" {
   runs.keeping(() => {
     var tracker = Tracker.restore(json.decode_saved<Logbook>(old_logbook), deferred.open_work_order)
-    expect tracker.logbook.steps.all((_, step) => not step.is_signed_off())
+    expect tracker.logbook.steps.all((_, step) => step.repeat is none and not step.is_signed_off())
     expect tracker.logbook.failed_steps() == ["F"]
 
     tracker.sign_off("W", start)
