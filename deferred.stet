@@ -16,6 +16,7 @@ pub type Logbook = logbook.Logbook
 pub type DeferRefusal = logbook.DeferRefusal
 pub type Step = step.Step
 pub type ExtendRefusal = step.ExtendRefusal
+pub type Origin = step.Origin
 pub type SignOff = step.SignOff
 pub type SignOffRefusal = step.SignOffRefusal
 
@@ -31,7 +32,8 @@ pub type Flight = totals.Flight
 pub type OutOfRange = totals.OutOfRange
 pub type TooFarAhead = totals.TooFarAhead
 
-// An action runs at most once. It may use ports and wait, and says that it didn't work by failing.
+// An action runs at most once for each step. It may use ports and wait, and says that it didn't
+// work by failing.
 pub type FollowUp = later fn(Crossing) fails ActionFailed
 
 // What an action is told. An aircraft has one step with each id, so `tail` and `step` together can
@@ -57,9 +59,9 @@ OutOfTime is Shown {
 // One aircraft's steps and their actions. It holds later functions, so it lives inside a scope such
 // as `runs.keeping`. It's unique because a copy would run each action a second time.
 pub unique type Tracker { pub readonly logbook: Logbook, follow_ups: Map<Text, FollowUp> }
-  // Every waiting step has an action, and a step that has fired or is signed off has none left to
-  // run.
-  claim every id: Text { @follow_ups.has(id) == @logbook.is_waiting(id) }
+  // Every waiting step has an action, and so does one that's yet to hand it on to a repeat. No
+  // other step has one left to run.
+  claim every id: Text { @follow_ups.has(id) == @logbook.needs_action(id) }
   claim every method { @logbook.continues(old @logbook) }
   // The calendar can't be turned back, so only a day that comes from a clock may move it far.
   claim every pub method except [advance_to] {
@@ -82,6 +84,9 @@ pub unique type Tracker { pub readonly logbook: Logbook, follow_ups: Map<Text, F
 pub data Firing { step: Text, outcome: Outcome }
 pub type Outcome = done | failed(reason: Text)
 
+// The step that a sign-off deferred. It has an outcome if it was already due, and so has fired.
+pub data NextStep { id: Text, outcome: Outcome? }
+
 pub fn Tracker.new(tail: Str, totals: Totals) -> Tracker {
   claim result.logbook.tail == tail and result.logbook.totals == totals
   claim result.logbook.steps.is_empty()
@@ -90,7 +95,8 @@ pub fn Tracker.new(tail: Str, totals: Totals) -> Tracker {
 }
 
 // Carries on from a logbook that was saved. Actions are code and can't be saved, so this asks for
-// the action of each step that's still waiting, by its id. It runs none of them.
+// the action of each step that isn't signed off and is either waiting or repeating. It asks by the
+// step's id, or for a repeat by the first step's. It runs none of them.
 pub fn Tracker.restore<E>(
   take saved: Logbook,
   follow_up_for: fn(Str) -> FollowUp fails E,
@@ -99,7 +105,7 @@ pub fn Tracker.restore<E>(
 
   var follow_ups = Map<Text, FollowUp>()
   for id, step in saved.steps {
-    if step.is_waiting() { follow_ups[id] = follow_up_for(id) }
+    if step.needs_action() { follow_ups[id] = follow_up_for(step.first_id(id)) }
   }
 
   Tracker { logbook: saved, follow_ups }
@@ -108,7 +114,7 @@ pub fn Tracker.restore<E>(
 // Stores a step with its action. If the aircraft has already reached one of the thresholds, the
 // action runs now, and the result says how it ended. `margin` is the most grace that the directive
 // allows, so a step without one can't be extended. When one call fires several steps, the actions
-// of those that are urgent run first.
+// of those that are urgent run first. With `repeat`, signing the step off defers the next one.
 pub fn Tracker.defer(
   edit self,
   id: Str,
@@ -151,12 +157,9 @@ pub fn Tracker.defer(
   @logbook.check_defer(id, due, repeat)
   if is_out_of_time() and due.is_crossed_by(@logbook.totals) { fail OutOfTime {} }
 
-  if @logbook.defer(id, due, margin, is_urgent, repeat) {
-    return run_action(id, follow_up, edit @logbook)
-  }
-
-  @follow_ups[id] = follow_up
-  none
+  has_fired = @logbook.defer(id, due, margin, is_urgent, repeat)
+  if @logbook.steps[id].needs_action() { @follow_ups[id] = follow_up }
+  if has_fired { run_action(id, follow_up, edit @logbook) } else { none }
 }
 
 // Grants a waiting step its one extension, which may move several of its thresholds.
@@ -189,17 +192,28 @@ pub fn Tracker.extend(edit self, id: Str, grace: Grace) fails ExtendRefusal {
 }
 
 // Records that a step's work was done at these totals, which may be behind the tracker's. If the
-// step is still waiting, it never fires.
-pub fn Tracker.sign_off(edit self, id: Str, done_at: Totals) fails SignOffRefusal {
+// step is still waiting, it never fires. If it repeats and the sign-off isn't final, this defers
+// the next step, whose action runs now if it's already due.
+pub fn Tracker.sign_off(edit self, id: Str, done_at: Totals, is_final: Bool = false) -> NextStep?
+    fails SignOffRefusal | OutOfTime uses tasks {
   claim if fails { identical(@logbook, old @logbook) }
   claim if succeeds {
-    @logbook.steps[id].is_sign_off_of((old @logbook.steps)[id], SignOff { done_at })
+    @logbook.steps[id].is_sign_off_of((old @logbook.steps)[id], SignOff { done_at, is_final })
   }
 
-  claim @logbook.changed_only(id, old @logbook)
+  sign_off = SignOff { done_at, is_final }
+  next = @logbook.check_sign_off(id, sign_off)
+  if is_out_of_time() and next is some(step) and step.thresholds.is_crossed_by(@logbook.totals) {
+    fail OutOfTime {}
+  }
 
-  @logbook.sign_off(id, SignOff { done_at })
-  _ = @follow_ups.swap_remove(id)
+  deferred_id = @logbook.sign_off(id, sign_off)
+  kept = @follow_ups.swap_remove(id)
+  next_id = try deferred_id
+  follow_up = kept else panic("a repeating step keeps its action until it's signed off")
+  @follow_ups[next_id] = follow_up
+  if not @logbook.steps[next_id].has_fired() { return NextStep { id: next_id, outcome: none } }
+  NextStep { id: next_id, outcome: run_action(next_id, follow_up, edit @logbook).outcome }
 }
 
 // Adds a flight, and runs the action of each step that it makes due, the urgent ones first. An
@@ -292,7 +306,7 @@ fn Tracker.move_to(edit self, totals: Totals) -> List<Firing> fails OutOfTime {
   for at, id in fired {
     invariant @logbook.totals == totals and @logbook.follows(old @logbook)
     invariant every other: Text {
-      @follow_ups.has(other) == ((old @logbook).is_waiting(other) and not fired[..at].has(other))
+      @follow_ups.has(other) == (@logbook.needs_action(other) or fired[at..].has(other))
     }
 
     invariant every other: Text {
@@ -314,6 +328,7 @@ fn Tracker.move_to(edit self, totals: Totals) -> List<Firing> fails OutOfTime {
     prove (old @logbook).would_fire(id, totals)
     prove (old @logbook.steps)[id].failure is none and @logbook.steps[id].failure is none
     follow_up = @follow_ups.swap_remove(id) else panic("each waiting step has an action")
+    if @logbook.steps[id].needs_action() { @follow_ups[id] = follow_up }
     prove run_action.calls.size == at
     firing = run_action(id, follow_up, edit @logbook)
     prove run_action.calls.size == at + 1

@@ -24,6 +24,9 @@ pub type Logbook {
   claim every _, step in @steps {
     if step.sign_off is some(sign_off) { @totals.is_at_least(sign_off.done_at) }
   }
+  claim every _, step in @steps {
+    if step.origin is some(origin) { @totals.is_at_least(origin.done_at) }
+  }
   claim every method { @continues(old self) }
 
 // Reading tests the claims above and Step's, so a saved logbook that breaks one is rejected.
@@ -104,16 +107,41 @@ internal fn Logbook.extend(edit self, id: Str, grace: Grace) fails ExtendRefusal
   step.extend(grace)
 }
 
-internal fn Logbook.sign_off(edit self, id: Str, sign_off: SignOff) fails SignOffRefusal {
-  claim if fails { identical(self, old self) }
-  claim if succeeds { @steps[id].is_sign_off_of((old @steps)[id], sign_off) }
-  claim @changed_only(id, old self)
-
-  edit step = @steps.get(id) else fail :unknown_step
+// Returns the step that this sign-off would defer, if any, or fails with the first reason that
+// there is to refuse it.
+internal fn Logbook.check_sign_off(self, id: Str, sign_off: SignOff) -> Step? fails SignOffRefusal {
+  step = @steps.get(id) else fail :unknown_step
   if step.is_signed_off() { fail :already_signed_off }
   if @totals.is_behind(sign_off.done_at) { fail :ahead_of_tracker }
-  step.note_sign_off(sign_off)
+  if step.origin is some(origin) and sign_off.done_at.is_behind(origin.done_at) {
+    fail :behind_last_sign_off
+  }
+
+  step.next(id, sign_off)
 }
+
+// Signs a step off. If that defers a next step, it returns its id, and that step may have fired.
+internal fn Logbook.sign_off(edit self, id: Str, sign_off: SignOff) -> Text? fails SignOffRefusal {
+  claim if fails { identical(self, old self) }
+  claim if succeeds { @steps[id].is_sign_off_of((old @steps)[id], sign_off) }
+
+  next = @check_sign_off(id, sign_off)
+  @steps[id].note_sign_off(sign_off)
+  var step = try next
+  next_id = @unused_id(@steps[id].first_id(id))
+  _ = step.fire_if_due(@totals)
+  @steps[next_id] = step
+  next_id
+}
+
+// Numbers a repeat. Any number may be taken, since a planner can give a step such an id too.
+fn Logbook.unused_id(self, first_id: Str) -> Text {
+  var number = 2
+  while @steps.has(numbered(first_id, number)) { number += 1 }
+  numbered(first_id, number)
+}
+
+fn numbered(first_id: Str, number: Int) -> Text { "{first_id} #{number}" }
 
 // Takes the aircraft to these totals. Returns the ids of the steps that they fired, in the order
 // that their actions are to run.
@@ -199,6 +227,7 @@ internal spec fn Logbook.has_new_step(
     and step.margin == margin
     and step.is_urgent == is_urgent
     and step.repeat == repeat
+    and step.origin is none
     and step.thresholds == due
     and step.sign_off is none
     and step.fired_at == if due.is_ahead_of(@totals) { none } else { some(@totals) }
@@ -224,8 +253,11 @@ spec fn Logbook.due_steps(self, totals: Totals, is_urgent: Bool) -> [Text] {
   @steps.keys().filter(id => @would_fire(id, totals) and @is_urgent(id) == is_urgent)
 }
 
-internal spec fn Logbook.is_waiting(self, id: Str) -> Bool {
-  @steps.get(id) is some(step) and step.fired_at is none and step.sign_off is none
+// Whether the step isn't signed off, and is either waiting or repeating.
+internal spec fn Logbook.needs_action(self, id: Str) -> Bool {
+  @steps.get(id) is some(step)
+    and step.sign_off is none
+    and (step.fired_at is none or step.repeat is not none)
 }
 
 internal spec fn Logbook.is_signed_off(self, id: Str) -> Bool {

@@ -11,6 +11,8 @@ pub type Step {
   // A logbook that was saved without this mark has only ordinary steps.
   pub readonly is_urgent: Bool = false,
   pub readonly repeat: Intervals? = none,
+  // This is none for a step that was given to `defer`.
+  pub readonly origin: Origin? = none,
   // The thresholds in force. They differ from the original ones once the step has been extended.
   pub readonly thresholds: Thresholds,
   // The aircraft's totals when the step fired, or none if it hasn't.
@@ -25,15 +27,34 @@ pub type Step {
   claim if @fired_at is some(totals) { not @thresholds.is_ahead_of(totals) }
   claim if @failure is not none { @fired_at is not none }
   claim if @repeat is some(intervals) { intervals.are_positive() }
+  // A repeat counts from when the work was last done, and not from when that was due.
+  claim if @origin is some(origin) {
+    @repeat is some(intervals) and @original.are_after(origin.done_at, intervals)
+  }
+  claim if @origin is some(origin) and @sign_off is some(sign_off) {
+    sign_off.done_at.is_at_least(origin.done_at)
+  }
 
 pub Step is Json
 
-// A planner's word that a step's work was done, and the aircraft's totals when it was.
-pub data SignOff { done_at: Totals }
+// A planner's word that a step's work was done, and the aircraft's totals when it was. A final
+// one ends a step's repeats.
+pub data SignOff { done_at: Totals, is_final: Bool }
 
 SignOff is Json
 
-pub type SignOffRefusal = unknown_step | already_signed_off | ahead_of_tracker
+// Where a repeat came from: the id of its inspection's first step, and the totals of the sign-off
+// that deferred it.
+pub data Origin { first_step: Text, done_at: Totals }
+
+Origin is Json
+
+pub type SignOffRefusal =
+  | unknown_step
+  | already_signed_off
+  | ahead_of_tracker
+  | behind_last_sign_off
+  | out_of_range
 
 SignOffRefusal is Shown {
   fn text(self) -> Text {
@@ -41,6 +62,8 @@ SignOffRefusal is Shown {
       :unknown_step => "the aircraft has no step with that id"
       :already_signed_off => "the step is already signed off"
       :ahead_of_tracker => "the hours, cycles or day are ahead of the tracker's"
+      :behind_last_sign_off => "the hours, cycles or day are behind the last sign-off"
+      :out_of_range => "a threshold of the next step would be out of range"
     }
   }
 }
@@ -85,6 +108,25 @@ pub fn Step.is_extended(self) -> Bool { @thresholds != @original }
 pub fn Step.is_signed_off(self) -> Bool { @sign_off is not none }
 pub fn Step.is_waiting(self) -> Bool { not @has_fired() and not @is_signed_off() }
 
+// Takes this step's own id. The steps of a repeating inspection all give the same answer.
+internal fn Step.first_id(self, id: Str) -> Text {
+  if @origin is some(origin) { origin.first_step } else { id }
+}
+
+// A repeating step's action is handed on when it's signed off, so it's kept after it has run.
+internal fn Step.needs_action(self) -> Bool {
+  @is_waiting() or (@repeat is not none and not @is_signed_off())
+}
+
+// Returns the step that this sign-off would defer, if any. `id` is this step's.
+internal fn Step.next(self, id: Str, sign_off: SignOff) -> Step? fails SignOffRefusal {
+  if sign_off.is_final { return none }
+  Intervals { hours, cycles, calendar } = try @repeat
+  due = Thresholds.after(sign_off.done_at, hours, cycles, calendar) catch _ { fail :out_of_range }
+  origin = Origin { first_step: @first_id(id), done_at: sign_off.done_at }
+  Step { ..Step.new(due, @margin, @is_urgent, @repeat), origin }
+}
+
 // Marks the step as fired if it's due, and returns whether this call did so.
 internal fn Step.fire_if_due(edit self, totals: Totals) -> Bool {
   claim result == (old self).is_due_at(totals)
@@ -118,6 +160,7 @@ internal fn Step.note_failure(edit self, reason: Str) {
 
 internal fn Step.note_sign_off(edit self, sign_off: SignOff) {
   require not @is_signed_off()
+  proved require if @origin is some(origin) { sign_off.done_at.is_at_least(origin.done_at) }
 
   @sign_off = sign_off
 }
@@ -181,4 +224,5 @@ spec fn Step.has_same_terms(self, other: Step) -> Bool {
     and @margin == other.margin
     and @is_urgent == other.is_urgent
     and @repeat == other.repeat
+    and @origin == other.origin
 }

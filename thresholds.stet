@@ -146,6 +146,22 @@ internal spec fn Intervals.are_positive(self) -> Bool {
     and (if @calendar is some(:days(count) | :months(count)) { count > 0 })
 }
 
+// Whether these are just the thresholds that lie each of the intervals after `done_at`.
+internal spec fn Thresholds.are_after(self, done_at: Totals, intervals: Intervals) -> Bool {
+  (@hours is none) == (intervals.hours is none)
+    and (@cycles is none) == (intervals.cycles is none)
+    and (@day is none) == (intervals.calendar is none)
+    and (if @hours is some(due) and intervals.hours is some(interval) {
+      due.units == done_at.hours.units + interval.units
+    })
+    and (if @cycles is some(due) and intervals.cycles is some(interval) {
+      due == done_at.cycles + interval
+    })
+    and (if @day is some(due) and intervals.calendar is some(interval) {
+      interval.runs_from(done_at.day, due)
+    })
+}
+
 // Whether the aircraft is still short of every threshold.
 internal spec fn Thresholds.is_ahead_of(self, totals: Totals) -> Bool {
   (if @hours is some(hours) { totals.hours < hours })

@@ -19,7 +19,7 @@ test "a fitting that's been replaced doesn't ground the tail" {
     _ = tracker.add_flight(Flight { hours: 12, cycles: 9, day: date("2027-01-10") })
 
     done_at = totals_at(1012, 509, "2027-01-10")
-    tracker.sign_off("G", done_at)
+    expect tracker.sign_off("G", done_at) is none
     expect tracker.extend("G", Grace { cycles: 1 }) fails :signed_off
     expect tracker.sign_off("G", each(done_at, start)) fails :already_signed_off
     expect tracker.defer("G", due, ground) fails :duplicate_id
@@ -52,7 +52,7 @@ test "a sign-off may be behind the tracker's totals, but not ahead of any" {
     }
 
     expect json.encode(tracker.logbook) == before
-    tracker.sign_off("A", totals_at(900, 450, "2026-12-01"))
+    expect tracker.sign_off("A", totals_at(900, 450, "2026-12-01")) is none
     expect tracker.logbook.totals == start
     expect tracker.sign_off("A", Totals { ..start, cycles: 501 }) fails :already_signed_off
   })
@@ -73,8 +73,8 @@ test "an older logbook opens, and its waiting and failed steps can be signed off
     expect tracker.logbook.steps.all((_, step) => step.repeat is none and not step.is_signed_off())
     expect tracker.logbook.failed_steps() == ["F"]
 
-    tracker.sign_off("W", start)
-    tracker.sign_off("F", start)
+    expect tracker.sign_off("W", start) is none
+    expect tracker.sign_off("F", start) is none
     expect tracker.logbook.failed_steps().is_empty()
     expect tracker.logbook.steps["F"].fired_at == start
     expect tracker.logbook.steps["F"].failure == "no hangar"
