@@ -1,24 +1,40 @@
 // Compares the tracker with a model that's written from the spec and calls nothing of the package.
 
 import deferred {
-  ActionFailed, Crossing, Firing, Flight, Grace, Hours, Logbook, Thresholds, Totals, Tracker,
+  ActionFailed, Crossing, Firing, Flight, Grace, Hours, Intervals, Logbook, Thresholds, Totals,
+  Tracker,
 }
+import arrays
 import json
 import runs
 import time { Date }
 
 // Few ids and small amounts, so that calls often meet the same step and land on a threshold.
-type Id = a | b | c | broken
+table Id | text: Str {
+  a      | "a"
+  b      | "b"
+  c      | "c"
+  broken | "broken"
+  a_2    | "a #2"
+  a_3    | "a #3"
+}
+
 type Small = Int where 0 <= it <= 3
+type Gap = Int where 1 <= it <= 3
 type Limit = Int where 0 <= it <= 12
+
+// How far a sign-off is behind the tracker.
+type Lag = Int where -1 <= it <= 3
 
 // About 180 days after a Limit, so that some flights are refused and some aren't.
 type FarDay = Int where 178 <= it <= 200
 
 // Each array has tenths of an hour, cycles and days since 1970, in that order.
 type Call =
-  | defer(Id, due: [Limit?; 3], margin: [Small; 3], is_urgent: Bool)
+  | defer(Id, due: [Limit?; 3], margin: [Small; 3], is_urgent: Bool, repeat: [Small?; 3]?)
   | extend(Id, [Small; 3])
+  | sign_off(Id, lag: [Lag; 3], is_final: Bool)
+  | sign_off_newest(lag: [Small; 3])
   | fly(tenths: Small, cycles: Small, day: Limit)
   | fly_far(tenths: Small, cycles: Small, day: FarDay)
   | advance(day: Limit)
@@ -26,14 +42,21 @@ type Call =
   | restart
 
 data ModelStep {
-  id: Id,
+  id: Text,
+  first_id: Text,
   original: [Int?; 3],
   due: [Int?; 3],
   margin: [Small; 3],
   is_urgent: Bool,
+  repeat: [Small?; 3]?,
   is_extended: Bool = false,
   fired_at: [Int; 3]? = none,
+  last_done_at: [Int; 3]? = none,
+  done_at: [Int; 3]? = none,
+  is_final: Bool = false,
 }
+
+fn ModelStep.has_failed(self) -> Bool { @first_id == "broken" and @fired_at is not none }
 
 // `told` has what each action was told, in the order that they ran.
 data Model { tail: Text, used: [Int; 3], steps: List<ModelStep> = [], told: List<Crossing> = [] }
@@ -41,14 +64,23 @@ data Model { tail: Text, used: [Int; 3], steps: List<ModelStep> = [], told: List
 // Returns whether the call is accepted.
 fn Model.apply(edit self, call: Call) -> Bool {
   match call {
-    :defer(id, due, margin, is_urgent) => {
-      if @steps.any(step => step.id == id) or due.all(limit => limit is none) { return false }
+    :defer(id, due, margin, is_urgent, repeat) => {
+      if @has(id.text) or due.all(limit => limit is none) { return false }
+      if repeat is some(gaps) and (gaps.all(gap => gap is none) or gaps.has(0)) { return false }
       original: [Int?; 3] = [due[0], due[1], due[2]]
-      @steps.push(ModelStep { id, original, due: original, margin, is_urgent })
+      @steps.push(ModelStep {
+        id: id.text,
+        first_id: id.text,
+        original,
+        due: original,
+        margin,
+        is_urgent,
+        repeat,
+      })
     }
     :extend(id, grace) => {
-      edit step = @steps.first_where(step => step.id == id) else return false
-      if step.is_extended or step.fired_at is not none { return false }
+      edit step = @steps.first_where(step => step.id == id.text) else return false
+      if step.is_extended or step.fired_at is not none or step.done_at is not none { return false }
       if [0, 1, 2].any(kind => grace[kind] > step.margin[kind]) { return false }
       for kind in 0..3 {
         if step.due[kind] is some(limit) and grace[kind] > 0 {
@@ -58,6 +90,13 @@ fn Model.apply(edit self, call: Call) -> Bool {
       }
 
       if not step.is_extended { return false }
+    }
+    :sign_off(id, lag, is_final) => if not @sign_off(id.text, [lag[0], lag[1], lag[2]], is_final) {
+      return false
+    }
+    :sign_off_newest(lag) => {
+      id = copy (@steps.last() else return false).id
+      if not @sign_off(id, [lag[0], lag[1], lag[2]], is_final: false) { return false }
     }
     :fly(tenths, cycles, day) => @used = [@used[0] + tenths, @used[1] + cycles, max(@used[2], day)]
     :fly_far(tenths, cycles, day) => {
@@ -74,15 +113,59 @@ fn Model.apply(edit self, call: Call) -> Bool {
   true
 }
 
+fn Model.first_id(self, id: Str) -> Text { @steps.filter(step => step.id == id)[0].first_id }
+
+fn Model.ids_to_ask_for(self) -> List<Text> {
+  @steps
+    .filter(step => step.done_at is none and (step.fired_at is none or step.repeat is not none))
+    .map(step => step.first_id)
+}
+
+fn Model.has(self, id: Str) -> Bool { @steps.any(step => step.id == id) }
+
+// Returns whether the sign-off is accepted.
+fn Model.sign_off(edit self, id: Str, lag: [Int; 3], is_final: Bool) -> Bool {
+  done_at = [max(@used[0] - lag[0], 0), max(@used[1] - lag[1], 0), @used[2] - lag[2]]
+  at = @steps.find_where(step => step.id == id) else return false
+  step = copy @steps[at]
+  if step.done_at is not none or lag.has(-1) { return false }
+  for other in @steps {
+    if other.first_id == step.first_id
+        and other.done_at is some(earlier)
+        and [0, 1, 2].any(kind => done_at[kind] < earlier[kind]) {
+      return false
+    }
+  }
+
+  @steps[at].done_at = done_at
+  @steps[at].is_final = is_final
+  if step.repeat is some(gaps) and not is_final {
+    ids = List.filled_by(@steps.size + 1, index => "{step.first_id} #{index + 2}")
+    due = arrays.map([0, 1, 2], kind => gaps[kind].map(gap => done_at[kind] + gap))
+    @steps.push(ModelStep {
+      ..step,
+      id: ids.filter(each => not @has(each))[0],
+      original: due,
+      due,
+      is_extended: false,
+      fired_at: none,
+      last_done_at: done_at,
+    })
+  }
+
+  true
+}
+
 // Fires the due steps that have this mark, in the order that they were deferred.
 fn Model.fire(edit self, is_urgent: Bool) {
   for edit step in @steps {
     if step.is_urgent == is_urgent
         and step.fired_at is none
+        and step.done_at is none
         and [0, 1, 2].any(kind => step.due[kind] is some(limit) and @used[kind] >= limit) {
       step.fired_at = @used
       thresholds = thresholds_of(step.due)
-      @told.push(Crossing { tail: @tail, step: step.id.name, thresholds, totals: totals_of(@used) })
+      @told.push(Crossing { tail: @tail, step: step.id, thresholds, totals: totals_of(@used) })
     }
   }
 }
@@ -95,7 +178,7 @@ port Actions {
 fn action(id: Str) -> deferred.FollowUp {
   crossing => {
     Actions.ran(id, crossing)
-    if crossing.step == "broken" { fail ActionFailed { reason: "broken" } }
+    if id == "broken" { fail ActionFailed { reason: "broken" } }
   }
 }
 
@@ -116,21 +199,57 @@ fn thresholds_of(due: [Int?; 3]) -> Thresholds {
   thresholds
 }
 
-// Returns what the call fired, or none if it was refused.
-fn apply(edit tracker: Tracker, call: Call) -> List<Firing>? {
+fn intervals_of(gaps: [Small?; 3]) -> Intervals {
+  var intervals = Intervals {}
+  if gaps[0] is some(tenths) { intervals.hours = Hours.units(tenths) }
+  if gaps[1] is some(cycles) { intervals.cycles = cycles }
+  if gaps[2] is some(days) { intervals.calendar = :days(days) }
+  intervals
+}
+
+// Returns what the sign-off fired, or none if it was refused.
+fn sign_off(edit tracker: Tracker, id: Str, lag: [Int; 3], is_final: Bool) -> List<Firing>? {
+  Totals { hours, cycles, day } = tracker.logbook.totals
+  done_at = [max(hours.units - lag[0], 0), max(cycles - lag[1], 0), day.day_number() - lag[2]]
+  steps_before = tracker.logbook.steps.size
+  next = tracker.sign_off(id, totals_of(done_at), is_final) catch _ { return none }
+  expect next?.id == tracker.logbook.steps.keys().get(steps_before)
+  if next is some(step) and step.outcome is some(outcome) {
+    [Firing { step: step.id, outcome }]
+  } else {
+    []
+  }
+}
+
+// Returns what the call fired, or none if it was refused. A restart adds the ids that it asks for.
+fn apply(edit tracker: Tracker, call: Call, edit asked: List<Text>) -> List<Firing>? {
   match call {
-    :defer(id, due, margin, is_urgent) => {
+    :defer(id, due, margin, is_urgent, gaps) => {
       thresholds = thresholds_of([due[0], due[1], due[2]])
       grace = grace_of(margin)
-      firing = tracker.defer(id.name, thresholds, action(id.name), grace, is_urgent) catch _ {
+      repeat = gaps.map(intervals_of)
+      firing = tracker.defer(
+        id.text,
+        thresholds,
+        action(id.text),
+        grace,
+        is_urgent,
+        repeat,
+      ) catch _ {
         return none
       }
 
       if firing is some(fired) { [fired] } else { [] }
     }
     :extend(id, grace) => {
-      tracker.extend(id.name, grace_of(grace)) catch _ { return none }
+      tracker.extend(id.text, grace_of(grace)) catch _ { return none }
       []
+    }
+    :sign_off(id, lag, is_final) =>
+      sign_off(edit tracker, id.text, [lag[0], lag[1], lag[2]], is_final)
+    :sign_off_newest(lag) => {
+      ids = tracker.logbook.steps.keys()
+      sign_off(edit tracker, try ids.last(), [lag[0], lag[1], lag[2]], is_final: false)
     }
     :fly(tenths, cycles, day) =>
       tracker.add_flight(Flight { hours: Hours.units(tenths), cycles, day: day_of(day) })
@@ -141,7 +260,11 @@ fn apply(edit tracker: Tracker, call: Call) -> List<Firing>? {
     :advance(day) => tracker.advance_to(day_of(day))
     :advance_far(day) => tracker.advance_to(day_of(day))
     :restart => {
-      tracker = Tracker.restore(json.decode_saved<Logbook>(json.encode(tracker.logbook)), action)
+      tracker = Tracker.restore(json.decode_saved<Logbook>(json.encode(tracker.logbook)), id => {
+        asked.push(id)
+        action(id)
+      })
+
       []
     }
   }
@@ -149,16 +272,29 @@ fn apply(edit tracker: Tracker, call: Call) -> List<Firing>? {
 
 fn expect_same_state(logbook: Logbook, model: Model) {
   expect logbook.tail == model.tail and logbook.totals == totals_of(model.used)
-  expect logbook.steps.keys() == model.steps.map(step => copy step.id.name)
+  expect logbook.steps.keys() == model.steps.map(step => step.id)
   for expected in model.steps {
-    step = logbook.steps[expected.id.name]
+    step = logbook.steps[expected.id]
     expect step.original == thresholds_of(expected.original)
     expect step.thresholds == thresholds_of(expected.due)
     expect step.margin == grace_of(expected.margin) and step.is_extended() == expected.is_extended
     expect step.is_urgent == expected.is_urgent
     expect step.fired_at == expected.fired_at.map(used => totals_of(used))
-    expect step.failure == if step.has_fired() and expected.id == :broken { "broken" } else { none }
+    expect step.failure == if expected.has_failed() { "broken" } else { none }
+    expect step.repeat == expected.repeat.map(intervals_of)
+    expect step.origin == expected.last_done_at.map(used => deferred.Origin {
+      first_step: expected.first_id,
+      done_at: totals_of(used),
+    })
+
+    expect step.sign_off == expected.done_at.map(used => deferred.SignOff {
+      done_at: totals_of(used),
+      is_final: expected.is_final,
+    })
   }
+
+  expect logbook.failed_steps()
+    == model.steps.filter(step => step.has_failed() and step.done_at is none).map(step => step.id)
 }
 
 // Makes each call on both, and returns the model as it ends up.
@@ -167,17 +303,20 @@ fn compare(tail: Str, start: [Small; 3], calls: [Call]) -> Model {
     var model = Model { tail, used: [start[0], start[1], start[2]] }
     var tracker = Tracker.new(tail, totals_of(model.used)), reported = List<Text>()
     for call in calls {
-      firings = apply(edit tracker, call)
+      var asked = List<Text>()
+      firings = apply(edit tracker, call, edit asked)
       expect (firings is not none) == model.apply(call)
+      if call is :restart { expect asked == model.ids_to_ask_for() }
       for firing in firings else [] {
-        expect firing.outcome == if firing.step == "broken" { :failed("broken") } else { :done }
+        is_broken = model.first_id(firing.step) == "broken"
+        expect firing.outcome == if is_broken { :failed("broken") } else { :done }
         reported.push(firing.step)
       }
 
       ran = model.told.map(crossing => crossing.step)
-      expect Actions.ran.calls.map(each => each.args.id) == ran and reported == ran
+      expect Actions.ran.calls.map(each => each.args.id) == ran.map(id => model.first_id(id))
+      expect reported == ran
       expect Actions.ran.calls.map(each => each.args.crossing) == model.told
-      expect tracker.logbook.failed_steps() == ran.filter(id => id == "broken")
       expect_same_state(tracker.logbook, model)
     }
 
@@ -198,7 +337,10 @@ test "the tracker agrees with the model on each way to extend a step and then re
   due: [Limit?; 3] = [each(none, 3), each(none, 4), each(none, 5)]
   grace: [Small; 3] = each([1, 0, 0], [0, 1, 0], [0, 0, 1], [1, 2, 3])
   is_urgent = each(false, true)
-  var calls: List<Call> = [:defer(:a, due, margin: [1, 2, 3], is_urgent), :extend(:a, grace)]
+  var calls: List<Call> = [
+    :defer(:a, due, margin: [1, 2, 3], is_urgent, repeat: none),
+    :extend(:a, grace),
+  ]
   if each(false, true) { calls.push(:restart) }
 
   // One total rises at a time, a unit each call, and any of them may go first.
@@ -221,7 +363,9 @@ test "the tracker agrees with the model on the order of steps that come due toge
   var calls = List<Call>()
   for id in [Id.c, Id.broken, Id.a, Id.b] {
     limit: Limit = each(1, 2)
-    calls.push(:defer(id, [none, limit, limit], margin: [0; 3], is_urgent: each(false, true)))
+    calls.push(
+      :defer(id, [none, limit, limit], margin: [0; 3], is_urgent: each(false, true), repeat: none)
+    )
   }
 
   for day in 1..=2 {
@@ -229,4 +373,22 @@ test "the tracker agrees with the model on the order of steps that come due toge
   }
 
   expect compare("G-ABCD", [0; 3], calls + [:advance(2)]).told.size == 4
+}
+
+// Nor do they often get far into an inspection's repeats, so this starts with one that's under way,
+// and signs off the newest step after each call.
+test "the tracker agrees with the model on a repeat that's signed off many times" (
+  gaps: [Gap?; 3],
+  is_urgent: Bool,
+  rounds: List<(Call, [Small; 3])>,
+) {
+  repeat: [Small?; 3] = [gaps[0], gaps[1] else 2, gaps[2]]
+  var calls: List<Call> = [
+    :defer(each(:a, :broken), [none, 2, none], margin: [1; 3], is_urgent, repeat),
+  ]
+  for (call, lag) in rounds {
+    calls += [:fly(tenths: 1, cycles: 2, day: 3), call, :sign_off_newest(lag)]
+  }
+
+  _ = compare("G-ABCD", [0; 3], calls)
 }
