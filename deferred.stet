@@ -196,9 +196,50 @@ pub fn Tracker.extend(edit self, id: Str, grace: Grace) fails ExtendRefusal {
 // the next step, whose action runs now if it's already due.
 pub fn Tracker.sign_off(edit self, id: Str, done_at: Totals, is_final: Bool = false) -> NextStep?
     fails SignOffRefusal | OutOfTime uses tasks {
+  // The reason that a planner is given is the first that applies.
+  claim match (old @logbook.steps).get(id) {
+    none => fails :unknown_step
+    some(step) => if step.sign_off is not none {
+      fails :already_signed_off
+    } else if not (old @logbook.totals).is_at_least(done_at) {
+      fails :ahead_of_tracker
+    } else if step.origin is some(origin) and not done_at.is_at_least(origin.done_at) {
+      fails :behind_last_sign_off
+    } else if not is_final and step.repeat is some(intervals) and not intervals.fit_after(done_at) {
+      fails :out_of_range
+    } else if not is_final
+        and step.repeat is some(intervals)
+        and intervals.run_out(done_at, old @logbook.totals)
+        and is_out_of_time returned true {
+      fails OutOfTime {}
+    } else {
+      succeeds
+    }
+  }
+
   claim if fails { identical(@logbook, old @logbook) }
   claim if succeeds {
-    @logbook.steps[id].is_sign_off_of((old @logbook.steps)[id], SignOff { done_at, is_final })
+    @logbook.is_signed_off_from(old @logbook, id, SignOff { done_at, is_final }, result?.id)
+  }
+
+  claim run_action.calls.size
+    == if succeeds and result is some(next) and @logbook.steps[next.id].has_fired() { 1 } else { 0 }
+  claim if succeeds and result is some(next) {
+    (next.outcome is not none) == @logbook.steps[next.id].has_fired()
+      and every run_action(_, _, _) returned firing {
+        firing.step == next.id
+          and next.outcome == firing.outcome
+          and firing.is_recorded_in(@logbook)
+      }
+  }
+
+  claim before call_action(crossing, _) {
+    (old @logbook.steps).get(id) is some(step)
+      and step.repeat is some(intervals)
+      and (old @logbook).is_lowest_unused(crossing.step, step.first_id(id))
+      and crossing.tail == old @logbook.tail
+      and crossing.totals == old @logbook.totals
+      and crossing.thresholds.are_after(done_at, intervals)
   }
 
   sign_off = SignOff { done_at, is_final }
@@ -306,7 +347,9 @@ fn Tracker.move_to(edit self, totals: Totals) -> List<Firing> fails OutOfTime {
   for at, id in fired {
     invariant @logbook.totals == totals and @logbook.follows(old @logbook)
     invariant every other: Text {
-      @follow_ups.has(other) == (@logbook.needs_action(other) or fired[at..].has(other))
+      @follow_ups.has(other)
+        == ((old @logbook).needs_action(other)
+          and ((old @logbook).repeats(other) or not fired[..at].has(other)))
     }
 
     invariant every other: Text {
@@ -327,8 +370,18 @@ fn Tracker.move_to(edit self, totals: Totals) -> List<Firing> fails OutOfTime {
     prove fired.count(each => each == id) == 1 and not fired[..at].has(id)
     prove (old @logbook).would_fire(id, totals)
     prove (old @logbook.steps)[id].failure is none and @logbook.steps[id].failure is none
+
+    // The urgent steps come first, so by an ordinary one's turn they've all run.
+    prove every other: Text {
+      if not (old @logbook).is_urgent(id)
+          and (old @logbook).is_urgent(other)
+          and (old @logbook).would_fire(other, totals) {
+        fired[..at].has(other)
+      }
+    }
+
+    prove every other in fired[..at] { run_action(other) returned _ }
     follow_up = @follow_ups.swap_remove(id) else panic("each waiting step has an action")
-    if @logbook.steps[id].needs_action() { @follow_ups[id] = follow_up }
     prove run_action.calls.size == at
     firing = run_action(id, follow_up, edit @logbook)
     prove run_action.calls.size == at + 1
@@ -342,6 +395,7 @@ fn Tracker.move_to(edit self, totals: Totals) -> List<Firing> fails OutOfTime {
 
     // Noting a failure is the only change, and saying so spares the prover a long search.
     prove @logbook.steps[id].follows((old @logbook.steps)[id], totals)
+    if @logbook.steps[id].needs_action() { @follow_ups[id] = follow_up }
   }
 
   firings
@@ -409,11 +463,12 @@ pub fn ground_tail(why: Str) -> FollowUp uses Grounding, tasks {
 
 fn run_action(id: Str, follow_up: FollowUp, edit logbook: Logbook) -> Firing {
   proved require logbook.steps.has(id) and logbook.steps[id].has_fired()
-  proved require logbook.steps[id].failure is none
+  proved require logbook.steps[id].failure is none and logbook.steps[id].sign_off is none
   claim call_action.calls.size == 1
   claim before call_action(crossing, _) { crossing.step == id }
   claim logbook.changed_only(id, old logbook)
     and logbook.steps[id].continues((old logbook.steps)[id])
+  claim logbook.steps[id].sign_off is none
   claim result.step == id and result.is_recorded_in(logbook)
   claim every call_action(_, _) returned _ { result.outcome == :done }
   claim every call_action(_, _) failed problem { result.outcome == :failed(problem.reason) }

@@ -123,7 +123,8 @@ internal fn Logbook.check_sign_off(self, id: Str, sign_off: SignOff) -> Step? fa
 // Signs a step off. If that defers a next step, it returns its id, and that step may have fired.
 internal fn Logbook.sign_off(edit self, id: Str, sign_off: SignOff) -> Text? fails SignOffRefusal {
   claim if fails { identical(self, old self) }
-  claim if succeeds { @steps[id].is_sign_off_of((old @steps)[id], sign_off) }
+  claim if succeeds { @is_signed_off_from(old self, id, sign_off, result) }
+  claim if succeeds and result is some(next_id) { @steps[next_id].failure is none }
 
   next = @check_sign_off(id, sign_off)
   @steps[id].note_sign_off(sign_off)
@@ -136,8 +137,15 @@ internal fn Logbook.sign_off(edit self, id: Str, sign_off: SignOff) -> Text? fai
 
 // Numbers a repeat. Any number may be taken, since a planner can give a step such an id too.
 fn Logbook.unused_id(self, first_id: Str) -> Text {
+  claim @is_lowest_unused(result, first_id)
+
   var number = 2
-  while @steps.has(numbered(first_id, number)) { number += 1 }
+  while @steps.has(numbered(first_id, number)) {
+    invariant number >= 2 and every lower in 2..number { @steps.has(numbered(first_id, lower)) }
+
+    number += 1
+  }
+
   numbered(first_id, number)
 }
 
@@ -233,6 +241,39 @@ internal spec fn Logbook.has_new_step(
     and step.fired_at == if due.is_ahead_of(@totals) { none } else { some(@totals) }
 }
 
+// Whether this is `before` with one step signed off, the next step added if there's to be one,
+// and no other change.
+internal spec fn Logbook.is_signed_off_from(
+  self,
+  before: Logbook,
+  id: Str,
+  sign_off: SignOff,
+  next_id: Text?,
+) -> Bool {
+  before.steps.get(id) is some(was)
+    and @totals == before.totals
+    and @steps.has(id)
+    and @steps[id].is_sign_off_of(was, sign_off)
+    and (every other: Text {
+      other == id or other == next_id or @steps.get(other) == before.steps.get(other)
+    })
+    and (next_id is not none) == (was.repeat is not none and not sign_off.is_final)
+    and if next_id is some(new_id) {
+      before.is_lowest_unused(new_id, was.first_id(id))
+        and @steps.get(new_id) is some(next)
+        and next.is_repeat_of(was, id, sign_off.done_at)
+        and next.fired_at == if next.thresholds.is_ahead_of(@totals) { none } else { some(@totals) }
+    }
+}
+
+internal spec fn Logbook.is_lowest_unused(self, id: Str, first_id: Str) -> Bool {
+  not @steps.has(id) and any number: Int {
+    number >= 2
+      and id == numbered(first_id, number)
+      and every lower in 2..number { @steps.has(numbered(first_id, lower)) }
+  }
+}
+
 // Whether these are the steps that there were before, with just the ones that are now due fired.
 internal spec fn Logbook.follows(self, before: Logbook) -> Bool {
   (every id: Text { @steps.has(id) == before.steps.has(id) })
@@ -258,6 +299,10 @@ internal spec fn Logbook.needs_action(self, id: Str) -> Bool {
   @steps.get(id) is some(step)
     and step.sign_off is none
     and (step.fired_at is none or step.repeat is not none)
+}
+
+internal spec fn Logbook.repeats(self, id: Str) -> Bool {
+  @steps.get(id) is some(step) and step.repeat is not none
 }
 
 internal spec fn Logbook.is_signed_off(self, id: Str) -> Bool {

@@ -110,6 +110,11 @@ pub fn Step.is_waiting(self) -> Bool { not @has_fired() and not @is_signed_off()
 
 // Takes this step's own id. The steps of a repeating inspection all give the same answer.
 internal fn Step.first_id(self, id: Str) -> Text {
+  claim result == match @origin {
+    some(origin) => origin.first_step
+    none => id
+  }
+
   if @origin is some(origin) { origin.first_step } else { id }
 }
 
@@ -132,7 +137,8 @@ internal fn Step.fire_if_due(edit self, totals: Totals) -> Bool {
   claim result == (old self).is_due_at(totals)
   claim @follows(old self, totals) and @failure == old @failure
 
-  if not @is_waiting() or not @thresholds.is_crossed_by(totals) { return false }
+  // Every flight asks this of every step, so the sign-off is only read when it matters.
+  if @has_fired() or not @thresholds.is_crossed_by(totals) or @is_signed_off() { return false }
   @fired_at = totals
   true
 }
@@ -203,6 +209,18 @@ internal spec fn Step.is_sign_off_of(self, before: Step, sign_off: SignOff) -> B
     and @fired_at == before.fired_at
     and @failure == before.failure
     and @sign_off == sign_off
+}
+
+// Whether this is the step that's deferred when `before`, whose id is `before_id`, is signed off.
+internal spec fn Step.is_repeat_of(self, before: Step, before_id: Str, done_at: Totals) -> Bool {
+  before.repeat is some(intervals)
+    and @original.are_after(done_at, intervals)
+    and @thresholds == @original
+    and @margin == before.margin
+    and @is_urgent == before.is_urgent
+    and @repeat == intervals
+    and @origin == Origin { first_step: before.first_id(before_id), done_at }
+    and @sign_off is none
 }
 
 // What no change to a logbook may undo: the terms that the step was deferred on, a firing, a

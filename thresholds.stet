@@ -146,6 +146,17 @@ internal spec fn Intervals.are_positive(self) -> Bool {
     and (if @calendar is some(:days(count) | :months(count)) { count > 0 })
 }
 
+internal spec fn Intervals.fit_after(self, done_at: Totals) -> Bool {
+  (if @hours is some(interval) { done_at.hours.units + interval.units <= Int.max_value() })
+    and (if @cycles is some(interval) { done_at.cycles + interval <= Int.max_value() })
+    and (if @calendar is some(interval) { interval.ends_by_9999(done_at.day) })
+}
+
+// Whether any of these has gone by between `done_at` and `totals`.
+internal spec fn Intervals.run_out(self, done_at: Totals, totals: Totals) -> Bool {
+  Thresholds.after(done_at, @hours, @cycles, @calendar) returns due and not due.is_ahead_of(totals)
+}
+
 // Whether these are just the thresholds that lie each of the intervals after `done_at`.
 internal spec fn Thresholds.are_after(self, done_at: Totals, intervals: Intervals) -> Bool {
   (@hours is none) == (intervals.hours is none)
