@@ -63,6 +63,10 @@ pub unique type Tracker { pub readonly logbook: Logbook, follow_ups: Map<Text, F
   // other step has one left to run.
   claim every id: Text { @follow_ups.has(id) == @logbook.needs_action(id) }
   claim every method { @logbook.continues(old @logbook) }
+  // Until a final sign-off, a repeating inspection has exactly one step that isn't signed off.
+  claim every method {
+    if (old @logbook).keeps_each_repeat() { @logbook.keeps_each_repeat() }
+  }
   // The calendar can't be turned back, so only a day that comes from a clock may move it far.
   claim every pub method except [advance_to] {
     @logbook.totals.day.day_number() - (old @logbook.totals).day.day_number() <= 180
@@ -89,7 +93,7 @@ pub data NextStep { id: Text, outcome: Outcome? }
 
 pub fn Tracker.new(tail: Str, totals: Totals) -> Tracker {
   claim result.logbook.tail == tail and result.logbook.totals == totals
-  claim result.logbook.steps.is_empty()
+  claim result.logbook.steps.is_empty() and result.logbook.keeps_each_repeat()
 
   Tracker { logbook: Logbook.new(tail, totals), follow_ups: Map() }
 }
@@ -398,6 +402,7 @@ fn Tracker.move_to(edit self, totals: Totals) -> List<Firing> fails OutOfTime {
     if @logbook.steps[id].needs_action() { @follow_ups[id] = follow_up }
   }
 
+  proof logbook.flights_keep_repeats(old @logbook, @logbook)
   firings
 }
 

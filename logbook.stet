@@ -28,6 +28,10 @@ pub type Logbook {
     if step.origin is some(origin) { @totals.is_at_least(origin.done_at) }
   }
   claim every method { @continues(old self) }
+  // No repeat is forgotten or doubled. Testing this on each read would compare every pair of steps.
+  claim every method {
+    if (old self).keeps_each_repeat() { @keeps_each_repeat() }
+  }
 
 // Reading tests the claims above and Step's, so a saved logbook that breaks one is rejected.
 pub Logbook is Json { is_saved = true }
@@ -185,6 +189,7 @@ internal fn Logbook.move_to(edit self, totals: Totals) -> List<Text> {
 
   prove urgent == (old self).due_steps(totals, is_urgent: true)
   prove ordinary == (old self).due_steps(totals, is_urgent: false)
+  proof flights_keep_repeats(old self, self)
   urgent + ordinary
 }
 
@@ -311,6 +316,43 @@ internal spec fn Logbook.is_signed_off(self, id: Str) -> Bool {
 
 internal spec fn Logbook.is_urgent(self, id: Str) -> Bool {
   @steps.get(id) is some(step) and step.is_urgent
+}
+
+// Whether each repeating inspection has exactly one step that either isn't signed off or was signed
+// off as final.
+internal spec fn Logbook.keeps_each_repeat(self) -> Bool {
+  (every id, step in @steps { @steps.has(step.first_id(id)) })
+    and (every id, step in @steps {
+      if step.repeat is not none {
+        any other: Text { @is_last_of(step.first_id(id), other) }
+      }
+    })
+    and every first_id: Text {
+      every id: Text {
+        every other: Text {
+          if @is_last_of(first_id, id) and @is_last_of(first_id, other) { other == id }
+        }
+      }
+    }
+}
+
+// A flight changes nothing that says which step is an inspection's last.
+internal proof fn flights_keep_repeats(before: Logbook, after: Logbook) {
+  require after.follows(before)
+  claim if before.keeps_each_repeat() { after.keeps_each_repeat() }
+
+  prove every first_id: Text {
+    every id: Text {
+      after.is_last_of(first_id, id) == before.is_last_of(first_id, id)
+    }
+  }
+}
+
+spec fn Logbook.is_last_of(self, first_id: Str, id: Str) -> Bool {
+  @steps.get(id) is some(step)
+    and step.repeat is not none
+    and step.first_id(id) == first_id
+    and (if step.sign_off is some(sign_off) { sign_off.is_final })
 }
 
 // It's the same aircraft, no total has gone down, and no step, firing, failure, extension or
