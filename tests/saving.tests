@@ -1,9 +1,10 @@
 import deferred {
-  ActionFailed, Firing, Flight, FollowUp, Grace, Logbook, Thresholds, Totals, Tracker, WorkOrders,
+  ActionFailed, Firing, Flight, FollowUp, Grace, Intervals, Logbook, Thresholds, Totals, Tracker,
+  WorkOrders,
 }
 import json
 import runs
-import ../helpers { date }
+import ../helpers { date, totals_at }
 
 with deferred
 
@@ -153,4 +154,45 @@ test "each of many steps runs its own action, with or without a restart" {
 
     expect tracker.logbook.failed_steps() == ids
   })
+}
+
+// "A" was signed off early, and "A #2" has had a final sign-off.
+const saved_repeat =
+  `{"tail":"N101","totals":{"hours":10.5,"cycles":4,"day":"2027-01-07"},"steps":{`
+    + `"A":{"original":{"cycles":9},"margin":{"hours":0.0,"cycles":0,"days":0},"is_urgent":false,`
+    + `"repeat":{"hours":20.0,"calendar":{"months":1}},"thresholds":{"cycles":9},`
+    + `"sign_off":{"done_at":{"hours":8.0,"cycles":2,"day":"2026-12-31"},"is_final":false}},`
+    + `"A #2":{"original":{"hours":28.0,"day":"2027-01-31"},`
+    + `"margin":{"hours":0.0,"cycles":0,"days":0},"is_urgent":false,`
+    + `"repeat":{"hours":20.0,"calendar":{"months":1}},`
+    + `"origin":{"first_step":"A","done_at":{"hours":8.0,"cycles":2,"day":"2026-12-31"}},`
+    + `"thresholds":{"hours":28.0,"day":"2027-01-31"},`
+    + `"sign_off":{"done_at":{"hours":9.0,"cycles":3,"day":"2027-01-05"},"is_final":true}}}}`
+
+test "sign-offs and intervals are saved as JSON" {
+  runs.keeping(() => {
+    var tracker = Tracker.new("N101", totals_at(10.5, 4, "2027-01-07"))
+    repeat = Intervals { hours: 20, calendar: :months(1) }
+    _ = tracker.defer("A", Thresholds { cycles: 9 }, _ => {}, repeat: repeat)
+    _ = tracker.sign_off("A", totals_at(8, 2, "2026-12-31"))
+    _ = tracker.sign_off("A #2", totals_at(9, 3, "2027-01-05"), is_final: true)
+    expect json.encode(tracker.logbook) == saved_repeat
+    expect json.decode_saved<Logbook>(saved_repeat).steps == tracker.logbook.steps
+  })
+}
+
+test "a saved repeat that breaks a rule is rejected" {
+  (good, bad) = each(
+    (`"cycles":3`, `"cycles":5`),  // signed off ahead of the totals
+    (`"cycles":3`, `"cycles":1`),  // signed off behind the last sign-off
+    (`28.0`, `28.1`),              // not its interval after the last sign-off
+    (`"2027-01-31"`, `"2027-02-01"`),
+    (`{"months":1}},"thresholds"`, `{"months":0}},"thresholds"`),
+    (`{"hours":20.0,"calendar":{"months":1}},"thresholds"`, `{},"thresholds"`),
+    (`"repeat":{"hours":20.0,"calendar":{"months":1}},"origin"`, `"origin"`),  // no longer repeats
+    (`,"is_final":true`, ""),
+  )
+
+  expect saved_repeat.contains(good)
+  expect json.decode_saved<Logbook>(saved_repeat.replace(good, bad)) fails json.Error { .. }
 }
