@@ -1,6 +1,6 @@
 import system { FakeLog, FakeStdout }
 
-test "the inspection fires at its extended hours, and the grounding on its date" {
+test "the inspection fires at its extended hours and repeats, and the grounding is on its date" {
   var stdout = FakeStdout.new()
   code = with Console = edit stdout, Log = FakeLog.new() { main() }
   expect code == 0
@@ -8,6 +8,8 @@ test "the inspection fires at its extended hours, and the grounding on its date"
     "Extension granted: 25 hours",
     "Extension refused: the step has already had its one extension",
     "2027-04-03 N101 at 12627.8 hours and 8172 cycles: work order opened: Repeat the spar inspection",
+    "Signed off inspect at 12627.8 hours, and deferred inspect #2",
+    "2027-06-25 N101 at 13233.7 hours and 8338 cycles: work order opened: Repeat the spar inspection",
     "2028-07-07 N101 at 13270.2 hours and 8348 cycles: grounded: The spar fitting must be replaced",
   ]
 }
