@@ -144,12 +144,7 @@ fn Logbook.unused_id(self, first_id: Str) -> Text {
   claim @is_lowest_unused(result, first_id)
 
   var number = 2
-  while @steps.has(numbered(first_id, number)) {
-    invariant number >= 2 and every lower in 2..number { @steps.has(numbered(first_id, lower)) }
-
-    number += 1
-  }
-
+  while @steps.has(numbered(first_id, number)) { number += 1 }
   numbered(first_id, number)
 }
 
