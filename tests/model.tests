@@ -4,7 +4,6 @@ import deferred {
   ActionFailed, Crossing, Firing, Flight, Grace, Hours, Intervals, Logbook, Thresholds, Totals,
   Tracker,
 }
-import arrays
 import json
 import runs
 import time { Date }
@@ -141,7 +140,8 @@ fn Model.sign_off(edit self, id: Str, lag: [Int; 3], is_final: Bool) -> Bool {
   @steps[at].is_final = is_final
   if step.repeat is some(gaps) and not is_final {
     ids = List.filled_by(@steps.size + 1, index => "{step.first_id} #{index + 2}")
-    due = arrays.map([0, 1, 2], kind => gaps[kind].map(gap => done_at[kind] + gap))
+    var due: [Int?; 3] = [none; 3]
+    for kind in 0..3 { due[kind] = gaps[kind].map(gap => done_at[kind] + gap) }
     @steps.push(ModelStep {
       ..step,
       id: ids.filter(each => not @has(each))[0],
