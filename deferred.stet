@@ -470,7 +470,15 @@ fn run_action(id: Str, follow_up: FollowUp, edit logbook: Logbook) -> Firing {
   proved require logbook.steps.has(id) and logbook.steps[id].has_fired()
   proved require logbook.steps[id].failure is none and logbook.steps[id].sign_off is none
   claim call_action.calls.size == 1
-  claim before call_action(crossing, _) { crossing.step == id }
+  claim before call_action(crossing, _) {
+    crossing == Crossing {
+      tail: old logbook.tail,
+      step: id,
+      thresholds: (old logbook.steps)[id].thresholds,
+      totals: old logbook.totals,
+    }
+  }
+
   claim logbook.changed_only(id, old logbook)
     and logbook.steps[id].continues((old logbook.steps)[id])
   claim logbook.steps[id].sign_off is none
