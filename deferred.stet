@@ -19,6 +19,7 @@ pub type ExtendRefusal = step.ExtendRefusal
 pub type Origin = step.Origin
 pub type SignOff = step.SignOff
 pub type SignOffRefusal = step.SignOffRefusal
+pub type WithdrawRefusal = step.WithdrawRefusal
 
 pub type Thresholds = thresholds.Thresholds
 pub type Grace = thresholds.Grace
@@ -62,7 +63,7 @@ pub unique type Tracker { pub readonly logbook: Logbook, follow_ups: Map<Text, F
   // Every waiting step has an action, and so does one that's yet to hand it on to a repeat. No
   // other step has one left to run.
   claim every id: Text { @follow_ups.has(id) == @logbook.needs_action(id) }
-  claim every method { @logbook.continues(old @logbook) }
+  claim every method except [withdraw_sign_off] { @logbook.continues(old @logbook) }
   // Until a final sign-off, a repeating inspection has exactly one step that isn't signed off.
   claim every method {
     if (old @logbook).keeps_each_repeat() { @logbook.keeps_each_repeat() }
@@ -76,7 +77,7 @@ pub unique type Tracker { pub readonly logbook: Logbook, follow_ups: Map<Text, F
     before run_action(_, _, _) { is_out_of_time returned false }
   }
   // Work that's been done never grounds the tail or opens a work order.
-  claim every pub method {
+  claim every pub method except [withdraw_sign_off] {
     before call_action(crossing, _) { not (old @logbook).is_signed_off(crossing.step) }
   }
   // An ordinary action may take any time, so no urgent one is ever left waiting behind it.
@@ -196,8 +197,8 @@ pub fn Tracker.extend(edit self, id: Str, grace: Grace) fails ExtendRefusal {
 }
 
 // Records that a step's work was done at these totals, which may be behind the tracker's. If the
-// step is still waiting, it never fires. If it repeats and the sign-off isn't final, this defers
-// the next step, whose action runs now if it's already due.
+// step is still waiting, it doesn't fire while the sign-off stands. If it repeats and the sign-off
+// isn't final, this defers the next step, whose action runs now if it's already due.
 pub fn Tracker.sign_off(edit self, id: Str, done_at: Totals, is_final: Bool = false) -> NextStep?
     fails SignOffRefusal | OutOfTime uses tasks {
   // The reason that a planner is given is the first that applies.
@@ -259,6 +260,22 @@ pub fn Tracker.sign_off(edit self, id: Str, done_at: Totals, is_final: Bool = fa
   @follow_ups[next_id] = follow_up
   if not @logbook.steps[next_id].has_fired() { return NextStep { id: next_id, outcome: none } }
   NextStep { id: next_id, outcome: run_action(next_id, follow_up, edit @logbook).outcome }
+}
+
+// Takes back a sign-off that was made by mistake, and gives its step this action. If the step
+// hadn't fired and the aircraft has reached one of its thresholds, the action runs now, and the
+// result says how it ended.
+pub fn Tracker.withdraw_sign_off(edit self, id: Str, take follow_up: FollowUp) -> Firing?
+    fails WithdrawRefusal | OutOfTime uses tasks {
+  @logbook.check_withdrawal(id)
+  step = @logbook.steps[id]
+  if is_out_of_time() and not step.has_fired() and step.thresholds.is_crossed_by(@logbook.totals) {
+    fail OutOfTime {}
+  }
+
+  has_fired = @logbook.withdraw_sign_off(id)
+  if @logbook.steps[id].needs_action() { @follow_ups[id] = follow_up }
+  if has_fired { run_action(id, follow_up, edit @logbook) } else { none }
 }
 
 // Adds a flight, and runs the action of each step that it makes due, the urgent ones first. An

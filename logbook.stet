@@ -3,7 +3,7 @@
 // running its action.
 
 import json { Json }
-import ./step { ExtendRefusal, SignOff, SignOffRefusal, Step }
+import ./step { ExtendRefusal, SignOff, SignOffRefusal, Step, WithdrawRefusal }
 import ./thresholds { Grace, Intervals, Thresholds }
 import ./totals { Totals }
 
@@ -27,7 +27,7 @@ pub type Logbook {
   claim every _, step in @steps {
     if step.origin is some(origin) { @totals.is_at_least(origin.done_at) }
   }
-  claim every method { @continues(old self) }
+  claim every method except [withdraw_sign_off] { @continues(old self) }
   // No repeat is forgotten or doubled. Testing this on each read would compare every pair of steps.
   claim every method {
     if (old self).keeps_each_repeat() { @keeps_each_repeat() }
@@ -149,6 +149,22 @@ fn Logbook.unused_id(self, first_id: Str) -> Text {
 }
 
 fn numbered(first_id: Str, number: Int) -> Text { "{first_id} #{number}" }
+
+// Fails with the first reason that there is to refuse to withdraw this step's sign-off.
+internal fn Logbook.check_withdrawal(self, id: Str) fails WithdrawRefusal {
+  step = @steps.get(id) else fail :unknown_step
+  sign_off = step.sign_off else fail :not_signed_off
+  if step.repeat is not none and not sign_off.is_final { fail :has_next_step }
+}
+
+// Withdraws a step's sign-off, and returns whether the step then fired. It does if the aircraft
+// reached one of its thresholds while it was signed off.
+internal fn Logbook.withdraw_sign_off(edit self, id: Str) -> Bool fails WithdrawRefusal {
+  @check_withdrawal(id)
+  edit step = @steps[id]
+  step.withdraw_sign_off()
+  step.fire_if_due(@totals)
+}
 
 // Takes the aircraft to these totals. Returns the ids of the steps that they fired, in the order
 // that their actions are to run.

@@ -68,6 +68,18 @@ SignOffRefusal is Shown {
   }
 }
 
+pub type WithdrawRefusal = unknown_step | not_signed_off | has_next_step
+
+WithdrawRefusal is Shown {
+  fn text(self) -> Text {
+    match self {
+      :unknown_step => "the aircraft has no step with that id"
+      :not_signed_off => "the step isn't signed off"
+      :has_next_step => "the sign-off deferred a next step"
+    }
+  }
+}
+
 pub type ExtendRefusal =
   | unknown_step
   | signed_off
@@ -171,6 +183,8 @@ internal fn Step.note_sign_off(edit self, sign_off: SignOff) {
   @sign_off = sign_off
 }
 
+internal fn Step.withdraw_sign_off(edit self) { @sign_off = none }
+
 internal spec fn Step.is_due_at(self, totals: Totals) -> Bool {
   @fired_at is none and @sign_off is none and not @thresholds.is_ahead_of(totals)
 }
@@ -223,8 +237,9 @@ internal spec fn Step.is_repeat_of(self, before: Step, before_id: Str, done_at: 
     and @sign_off is none
 }
 
-// What no change to a logbook may undo: the terms that the step was deferred on, a firing, a
-// failure, an extension and a sign-off. A step that's signed off doesn't fire or move either.
+// What no change to a logbook but a withdrawal may undo: the terms that the step was deferred on, a
+// firing, a failure, an extension and a sign-off. A step that's signed off doesn't fire or move
+// either.
 internal spec fn Step.continues(self, before: Step) -> Bool {
   @has_same_terms(before)
     and (if before.fired_at is not none { @fired_at == before.fired_at })

@@ -52,6 +52,7 @@ book='var book = copy tracker.logbook'
 refused not-public "$book; _ = book.move_to(book.totals)"
 refused not-public "$book; _ = book.defer(\"b\", Thresholds { hours: 0 }, Grace {})"
 refused not-public "$book; _ = book.sign_off(\"a\", deferred.SignOff { done_at: book.totals, is_final: true })"
+refused not-public "$book; _ = book.withdraw_sign_off(\"a\")"
 refused private-field "$book; book.totals.cycles = 0"
 refused private-field "$book; book.steps.clear()"
 refused private-field "$book; tracker.logbook = book"

@@ -6,8 +6,8 @@ import deferred {
 }
 import json
 import runs
-import tasks
 import ../helpers { date, totals_at }
+import ./tracker_helpers { fly_to, restart, too_late }
 
 with deferred
 
@@ -16,37 +16,6 @@ const start = totals_at(1000, 500, "2027-01-07")
 fn inspect() -> FollowUp { deferred.open_work_order("Inspect the spar") }
 
 fn waiting(id: Str) -> NextStep { NextStep { id, outcome: none } }
-
-// Flies to these totals, and returns the ids of the steps that fired.
-fn fly_to(edit tracker: Tracker, totals: deferred.Totals) -> List<Text> {
-  from = tracker.logbook.totals
-  flight = Flight {
-    hours: totals.hours - from.hours,
-    cycles: totals.cycles - from.cycles,
-    day: totals.day,
-  }
-
-  tracker.add_flight(flight).map(firing => firing.step)
-}
-
-// Saves and restores the tracker, and returns the ids that it asked for.
-fn restart(edit tracker: Tracker, follow_up_for: fn(Str) -> FollowUp) -> List<Text> {
-  var asked = List<Text>()
-  tracker = Tracker.restore(json.decode_saved<Logbook>(json.encode(tracker.logbook)), id => {
-    asked.push(id)
-    follow_up_for(id)
-  })
-
-  asked
-}
-
-// Runs `f` in a task that's past its deadline.
-fn too_late(f: fn()) {
-  tasks.limit_waits(1s, () => {
-    expect tasks.sleep(1h) is not :woke
-    f()
-  })
-}
 
 test "a repeat with no interval, or with one of 0, is refused" {
   repeat = each(

@@ -1,0 +1,34 @@
+import deferred { Flight, FollowUp, Logbook, Totals, Tracker }
+import json
+import tasks
+
+// Flies to these totals, and returns the ids of the steps that fired.
+pub fn fly_to(edit tracker: Tracker, totals: Totals) -> List<Text> {
+  from = tracker.logbook.totals
+  flight = Flight {
+    hours: totals.hours - from.hours,
+    cycles: totals.cycles - from.cycles,
+    day: totals.day,
+  }
+
+  tracker.add_flight(flight).map(firing => firing.step)
+}
+
+// Saves and restores the tracker, and returns the ids that it asked for.
+pub fn restart(edit tracker: Tracker, follow_up_for: fn(Str) -> FollowUp) -> List<Text> {
+  var asked = List<Text>()
+  tracker = Tracker.restore(json.decode_saved<Logbook>(json.encode(tracker.logbook)), id => {
+    asked.push(id)
+    follow_up_for(id)
+  })
+
+  asked
+}
+
+// Runs `f` in a task that's past its deadline.
+pub fn too_late(f: fn()) {
+  tasks.limit_waits(1s, () => {
+    expect tasks.sleep(1h) is not :woke
+    f()
+  })
+}

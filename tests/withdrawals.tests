@@ -1,0 +1,134 @@
+// Withdraws sign-offs that were made by mistake.
+
+import deferred { Firing, FollowUp, Grace, Grounding, OutOfTime, Thresholds, Tracker, WorkOrders }
+import json
+import runs
+import ../helpers { date, totals_at }
+import ./tracker_helpers { fly_to, restart, too_late }
+
+with deferred
+
+const start = totals_at(1000, 500, "2027-01-07")
+
+fn inspect() -> FollowUp { deferred.open_work_order("Inspect") }
+fn ground() -> FollowUp { deferred.ground_tail("Time-expired") }
+
+fn orders() -> List<(Text, Text)> { WorkOrders.opened.map(order => (order.step, order.task)) }
+
+test "a grounding that was signed off in error grounds the tail after all" {
+  runs.keeping(() => {
+    var tracker = Tracker.new("N101", start)
+    _ = tracker.defer("G", Thresholds { cycles: 510 }, ground(), is_urgent: true)
+    before = json.encode(tracker.logbook)
+    _ = tracker.sign_off("G", start, is_final: each(false, true))
+    expect tracker.withdraw_sign_off("G", ground()) is none
+    expect json.encode(tracker.logbook) == before
+
+    expect fly_to(edit tracker, totals_at(1000, 509, "2027-01-07")).is_empty()
+    expect Grounding.ground.calls.is_empty()
+    expect fly_to(edit tracker, totals_at(1000, 510, "2027-01-07")) == ["G"]
+    expect fly_to(edit tracker, totals_at(1000, 511, "2027-01-07")).is_empty()
+    expect Grounding.grounded.map(each => each.step) == ["G"]
+  })
+}
+
+test "the step keeps its extension and its place, and has the action that was given again" {
+  runs.keeping(() => {
+    var tracker = Tracker.new("N101", start)
+    _ = tracker.defer("A", Thresholds { cycles: 510 }, inspect(), Grace { cycles: 5 })
+    tracker.extend("A", Grace { cycles: 5 })
+    _ = tracker.defer("B", Thresholds { cycles: 515 }, inspect())
+    _ = tracker.sign_off("A", start)
+    expect restart(edit tracker, _ => inspect()) == ["B"]
+
+    expect tracker.withdraw_sign_off("A", deferred.open_work_order("Inspect again")) is none
+    expect tracker.extend("A", Grace { cycles: 1 }) fails :already_extended
+    expect fly_to(edit tracker, totals_at(1000, 514, "2027-01-07")).is_empty()
+    expect orders().is_empty()
+    expect fly_to(edit tracker, totals_at(1000, 515, "2027-01-07")) == ["A", "B"]
+    expect orders() == [("A", "Inspect again"), ("B", "Inspect")]
+  })
+}
+
+test "a step whose action failed is listed again, and doesn't fire again" {
+  runs.keeping(() => {
+    var tracker = Tracker.new("N101", start)
+    _ = tracker.defer("F", Thresholds { cycles: 501 }, inspect())
+    WorkOrders.open.answer_next(:not_opened("no hangar"))
+    done_at = totals_at(1001, 501, "2027-01-08")
+    expect fly_to(edit tracker, done_at) == ["F"]
+    _ = tracker.sign_off("F", done_at)
+    expect tracker.logbook.failed_steps().is_empty()
+
+    expect tracker.withdraw_sign_off("F", inspect()) is none
+    expect tracker.logbook.failed_steps() == ["F"]
+    expect tracker.logbook.steps["F"].failure == "no hangar"
+    expect restart(edit tracker, _ => inspect()).is_empty()
+    expect tracker.logbook.failed_steps() == ["F"] and WorkOrders.open.calls.size == 1
+  })
+}
+
+test "a withdrawal is refused if there's no such step, or it isn't signed off" {
+  runs.keeping(() => {
+    var tracker = Tracker.new("N101", start)
+    _ = tracker.defer("A", Thresholds { cycles: 600 }, inspect())
+    before = json.encode(tracker.logbook)
+    expect tracker.withdraw_sign_off("B", ground()) fails :unknown_step
+    expect tracker.withdraw_sign_off("A", ground()) fails :not_signed_off
+    expect json.encode(tracker.logbook) == before
+
+    _ = tracker.sign_off("A", start)
+    expect tracker.withdraw_sign_off("A", inspect()) is none
+    expect tracker.withdraw_sign_off("A", ground()) fails :not_signed_off
+    expect json.encode(tracker.logbook) == before
+
+    // A refused call's action isn't kept.
+    expect fly_to(edit tracker, totals_at(1000, 600, "2027-01-07")) == ["A"]
+    expect orders() == [("A", "Inspect")] and Grounding.ground.calls.is_empty()
+  })
+}
+
+test "a step that came due while it was signed off fires in the withdrawal, if there's time" {
+  due = each(
+    Thresholds { hours: 1020 },
+    Thresholds { cycles: 510 },
+    Thresholds { day: date("2027-01-20") },
+  )
+
+  runs.keeping(() => {
+    var tracker = Tracker.new("N101", start)
+    _ = tracker.defer("G", due, inspect())
+    _ = tracker.sign_off("G", start)
+    now = totals_at(1020, 530, "2027-01-20")
+    expect fly_to(edit tracker, now).is_empty()
+
+    before = json.encode(tracker.logbook)
+    too_late(() => {
+      expect tracker.withdraw_sign_off("G", ground()) fails OutOfTime {}
+    })
+
+    expect json.encode(tracker.logbook) == before and Grounding.ground.calls.is_empty()
+
+    expect tracker.withdraw_sign_off("G", ground()) == Firing { step: "G", outcome: :done }
+    told = Grounding.ground.calls[0].args.crossing
+    expect told.thresholds == due and told.totals == now
+    expect tracker.logbook.steps["G"].fired_at == now
+
+    // It has fired now, so another withdrawal runs nothing and needs no time.
+    _ = tracker.sign_off("G", start)
+    too_late(() => { expect tracker.withdraw_sign_off("G", ground()) is none })
+    expect Grounding.ground.calls.size == 1 and orders().is_empty()
+  })
+}
+
+test "an action that fails in a withdrawal is returned and listed" {
+  runs.keeping(() => {
+    var tracker = Tracker.new("N101", start)
+    _ = tracker.defer("A", Thresholds { cycles: 501 }, inspect())
+    _ = tracker.sign_off("A", start)
+    _ = fly_to(edit tracker, totals_at(1001, 501, "2027-01-08"))
+    WorkOrders.open.answer_next(:not_opened("no hangar"))
+    expect tracker.withdraw_sign_off("A", inspect())?.outcome == :failed("no hangar")
+    expect tracker.logbook.failed_steps() == ["A"]
+  })
+}
