@@ -262,18 +262,19 @@ pub fn Tracker.sign_off(edit self, id: Str, done_at: Totals, is_final: Bool = fa
   NextStep { id: next_id, outcome: run_action(next_id, follow_up, edit @logbook).outcome }
 }
 
-// Takes back a sign-off that was made by mistake, and gives its step this action. If the step
-// hadn't fired and the aircraft has reached one of its thresholds, the action runs now, and the
-// result says how it ended.
+// Takes back a sign-off that was made by mistake, and gives its step this action. Any next step
+// that it deferred leaves the logbook. If the step hadn't fired and the aircraft has reached one of
+// its thresholds, the action runs now, and the result says how it ended.
 pub fn Tracker.withdraw_sign_off(edit self, id: Str, take follow_up: FollowUp) -> Firing?
     fails WithdrawRefusal | OutOfTime uses tasks {
-  @logbook.check_withdrawal(id)
+  next_id = @logbook.check_withdrawal(id)
   step = @logbook.steps[id]
   if is_out_of_time() and not step.has_fired() and step.thresholds.is_crossed_by(@logbook.totals) {
     fail OutOfTime {}
   }
 
   has_fired = @logbook.withdraw_sign_off(id)
+  if next_id is some(removed) { @follow_ups.swap_remove(removed) }
   if @logbook.steps[id].needs_action() { @follow_ups[id] = follow_up }
   if has_fired { run_action(id, follow_up, edit @logbook) } else { none }
 }

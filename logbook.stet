@@ -3,7 +3,7 @@
 // running its action.
 
 import json { Json }
-import ./step { ExtendRefusal, SignOff, SignOffRefusal, Step, WithdrawRefusal }
+import ./step { ExtendRefusal, Origin, SignOff, SignOffRefusal, Step, WithdrawRefusal }
 import ./thresholds { Grace, Intervals, Thresholds }
 import ./totals { Totals }
 
@@ -11,7 +11,8 @@ pub type Logbook {
   pub readonly tail: Text,
   pub readonly totals: Totals,
   // By id, in the order that they were deferred. A step stays here once it has fired or is signed
-  // off, so that its id can't be deferred again.
+  // off, so that its id can't be deferred again. A repeat leaves if the sign-off that deferred it
+  // is withdrawn.
   pub readonly steps: Map<Text, Step>,
 }
   // No step is left waiting once the aircraft has reached one of its thresholds.
@@ -150,17 +151,50 @@ fn Logbook.unused_id(self, first_id: Str) -> Text {
 
 fn numbered(first_id: Str, number: Int) -> Text { "{first_id} #{number}" }
 
-// Fails with the first reason that there is to refuse to withdraw this step's sign-off.
-internal fn Logbook.check_withdrawal(self, id: Str) fails WithdrawRefusal {
+// Returns the id of the step that would leave with this step's sign-off, if any, or fails with the
+// first reason that there is to refuse the withdrawal.
+internal fn Logbook.check_withdrawal(self, id: Str) -> Text? fails WithdrawRefusal {
   step = @steps.get(id) else fail :unknown_step
   sign_off = step.sign_off else fail :not_signed_off
-  if step.repeat is not none and not sign_off.is_final { fail :has_next_step }
+  if step.repeat is none or sign_off.is_final { return none }
+
+  origin = Origin { first_step: step.first_id(id), done_at: sign_off.done_at }
+  next_id = @repeat_after(id, origin) else fail :next_step_missing
+  next = @steps[next_id]
+
+  // Another sign-off would bring its id back, to fire or be extended a second time. These two come
+  // first because they're for good, so nobody withdraws the next step's sign-off in vain.
+  if next.has_fired() { fail :next_step_fired }
+  if next.is_extended() { fail :next_step_extended }
+  if next.is_signed_off() { fail :next_step_signed_off }
+  next_id
 }
 
-// Withdraws a step's sign-off, and returns whether the step then fired. It does if the aircraft
-// reached one of its thresholds while it was signed off.
+// Finds the repeat with this origin that comes next after `id`. Sign-offs at the same totals give
+// several repeats one origin, so their numbers decide. The logbook's order would tell too, but not
+// after a store has sorted the keys of its JSON.
+fn Logbook.repeat_after(self, id: Str, origin: Origin) -> Text? {
+  var next_id: Text? = none
+  for other, step in @steps {
+    if step.origin != origin or not is_numbered_before(id, other) { continue }
+    if next_id is some(lowest) and is_numbered_before(lowest, other) { continue }
+    next_id = other
+  }
+
+  next_id
+}
+
+// Compares two ids of one inspection, whose order is "A", "A #2" and on to "A #9" and "A #10".
+fn is_numbered_before(id: Str, other: Str) -> Bool {
+  id.size < other.size or (id.size == other.size and id < other)
+}
+
+// Withdraws a step's sign-off, and takes out any step that it deferred. Returns whether the step
+// then fired, as it does if the aircraft reached one of its thresholds while it was signed off.
 internal fn Logbook.withdraw_sign_off(edit self, id: Str) -> Bool fails WithdrawRefusal {
-  @check_withdrawal(id)
+  // `swap_remove` would change the order of the other steps.
+  if @check_withdrawal(id) is some(next_id) { @steps.retain((other, _) => other != next_id) }
+
   edit step = @steps[id]
   step.withdraw_sign_off()
   step.fire_if_due(@totals)

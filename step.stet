@@ -68,14 +68,23 @@ SignOffRefusal is Shown {
   }
 }
 
-pub type WithdrawRefusal = unknown_step | not_signed_off | has_next_step
+pub type WithdrawRefusal =
+  | unknown_step
+  | not_signed_off
+  | next_step_missing
+  | next_step_fired
+  | next_step_extended
+  | next_step_signed_off
 
 WithdrawRefusal is Shown {
   fn text(self) -> Text {
     match self {
       :unknown_step => "the aircraft has no step with that id"
       :not_signed_off => "the step isn't signed off"
-      :has_next_step => "the sign-off deferred a next step"
+      :next_step_missing => "the step that the sign-off deferred isn't in the logbook"
+      :next_step_fired => "the step that the sign-off deferred has already fired"
+      :next_step_extended => "the step that the sign-off deferred has been extended"
+      :next_step_signed_off => "the step that the sign-off deferred is signed off"
     }
   }
 }

@@ -196,3 +196,18 @@ test "a saved repeat that breaks a rule is rejected" {
   expect saved_repeat.contains(good)
   expect json.decode_saved<Logbook>(saved_repeat.replace(good, bad)) fails json.Error { .. }
 }
+
+test "sign-offs that were saved before there were withdrawals can be withdrawn" {
+  runs.keeping(() => {
+    var tracker = Tracker.restore(json.decode_saved<Logbook>(saved_repeat), signed_action)
+    expect tracker.withdraw_sign_off("A", _ => {}) fails :next_step_signed_off
+    expect tracker.withdraw_sign_off("A #2", _ => {}) is none
+    expect tracker.withdraw_sign_off("A", _ => {}) is none
+
+    // No record of either is left.
+    var fresh = Tracker.new("N101", totals_at(10.5, 4, "2027-01-07"))
+    repeat = Intervals { hours: 20, calendar: :months(1) }
+    _ = fresh.defer("A", Thresholds { cycles: 9 }, _ => {}, repeat: repeat)
+    expect json.encode(tracker.logbook) == json.encode(fresh.logbook)
+  })
+}

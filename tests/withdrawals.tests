@@ -1,6 +1,9 @@
 // Withdraws sign-offs that were made by mistake.
 
-import deferred { Firing, FollowUp, Grace, Grounding, OutOfTime, Thresholds, Tracker, WorkOrders }
+import deferred {
+  Firing, FollowUp, Grace, Grounding, Intervals, Logbook, OutOfTime, Thresholds, Tracker,
+  WorkOrders,
+}
 import json
 import runs
 import ../helpers { date, totals_at }
@@ -130,5 +133,131 @@ test "an action that fails in a withdrawal is returned and listed" {
     WorkOrders.open.answer_next(:not_opened("no hangar"))
     expect tracker.withdraw_sign_off("A", inspect())?.outcome == :failed("no hangar")
     expect tracker.logbook.failed_steps() == ["A"]
+  })
+}
+
+test "a mistyped sign-off is mended by withdrawing it and making the right one" {
+  runs.keeping(() => {
+    var tracker = Tracker.new("N101", start)
+    _ = tracker.defer("A", Thresholds { hours: 1600 }, inspect(), repeat: Intervals { hours: 600 })
+    done_at = totals_at(1510, 700, "2027-04-01")
+    expect fly_to(edit tracker, done_at).is_empty()
+    _ = tracker.sign_off("A", totals_at(1150, 700, "2027-04-01"))
+    expect tracker.logbook.steps["A #2"].thresholds == Thresholds { hours: 1750 }
+
+    expect tracker.withdraw_sign_off("A", deferred.open_work_order("Inspect again")) is none
+    expect tracker.logbook.steps.keys() == ["A"] and tracker.logbook.steps["A"].is_waiting()
+    expect tracker.sign_off("A", done_at)?.id == "A #2"
+    expect tracker.logbook.steps["A #2"].thresholds == Thresholds { hours: 2110 }
+
+    expect fly_to(edit tracker, totals_at(2109.9, 900, "2027-08-01")).is_empty()
+    expect orders().is_empty()
+    expect fly_to(edit tracker, totals_at(2110, 900, "2027-08-01")) == ["A #2"]
+    expect orders() == [("A #2", "Inspect again")]
+  })
+}
+
+// "A" has been signed off, so "A #2" is due at 600 cycles.
+fn repeating_tracker() -> Tracker {
+  var tracker = Tracker.new("N101", start)
+  (due, repeat) = (Thresholds { cycles: 550 }, Intervals { cycles: 100 })
+  _ = tracker.defer("A", due, inspect(), Grace { cycles: 5 }, repeat: repeat)
+  _ = tracker.sign_off("A", start)
+  expect tracker.logbook.steps["A #2"].thresholds == Thresholds { cycles: 600 }
+  tracker
+}
+
+test "an inspection repeats again once its final sign-off is withdrawn" {
+  runs.keeping(() => {
+    var tracker = repeating_tracker()
+    done_at = totals_at(1030, 520, "2027-01-20")
+    _ = fly_to(edit tracker, done_at)
+    _ = tracker.sign_off("A #2", done_at, is_final: true)
+
+    expect tracker.withdraw_sign_off("A #2", inspect()) is none
+    expect tracker.logbook.steps["A #2"].is_waiting() and tracker.logbook.steps["A"].is_signed_off()
+    expect restart(edit tracker, _ => inspect()) == ["A"]
+    expect tracker.sign_off("A #2", done_at)?.id == "A #3"
+    expect tracker.logbook.steps["A #3"].thresholds == Thresholds { cycles: 620 }
+  })
+}
+
+test "the next step's id is free again, and the steps after it keep their order" {
+  runs.keeping(() => {
+    var tracker = repeating_tracker()
+    due = Thresholds { cycles: 550 }
+    for id in ["B", "A #3", "C"] { _ = tracker.defer(id, due, inspect()) }
+    expect tracker.withdraw_sign_off("A", inspect()) is none
+    expect tracker.logbook.steps.keys() == ["A", "B", "A #3", "C"]
+
+    // The planner's own "A #2" and "A #3" are other inspections, so a withdrawal leaves them.
+    _ = tracker.defer("A #2", due, inspect())
+    expect tracker.sign_off("A", start)?.id == "A #4"
+    expect tracker.withdraw_sign_off("A", inspect()) is none
+    expect fly_to(edit tracker, totals_at(1000, 600, "2027-01-07"))
+      == ["A", "B", "A #3", "C", "A #2"]
+  })
+}
+
+test "a sign-off stands once its next step has fired or been extended" {
+  (is_extended, has_fired) = each((true, false), (false, true), (true, true))
+  runs.keeping(() => {
+    var tracker = repeating_tracker()
+    if is_extended { tracker.extend("A #2", Grace { cycles: 5 }) }
+    if has_fired {
+      WorkOrders.open.answer_next(each(:opened, :not_opened("no hangar")))
+      expect fly_to(edit tracker, totals_at(1100, 605, "2027-02-01")) == ["A #2"]
+    }
+
+    if each(false, true) { _ = tracker.sign_off("A #2", tracker.logbook.totals) }
+    before = json.encode(tracker.logbook)
+    if has_fired {
+      expect tracker.withdraw_sign_off("A", ground()) fails :next_step_fired
+      too_late(() => {
+        expect tracker.withdraw_sign_off("A", ground()) fails :next_step_fired
+      })
+    } else {
+      expect tracker.withdraw_sign_off("A", ground()) fails :next_step_extended
+    }
+
+    expect json.encode(tracker.logbook) == before and Grounding.ground.calls.is_empty()
+  })
+}
+
+// Saves the logbook with just these steps, in this order, and restores a tracker from that.
+fn restore_with(logbook: Logbook, ids: [Text]) -> Tracker {
+  steps = ids.map(id => "{json.encode(id)}:{json.encode(logbook.steps[id])}").join(",")
+  saved = "\{\"tail\":\"N101\",\"totals\":{json.encode(logbook.totals)},\"steps\":\{{steps}}}"
+  Tracker.restore(json.decode_saved<Logbook>(saved), _ => inspect())
+}
+
+test "sign-offs at the same totals are withdrawn latest first, however the JSON is ordered" {
+  runs.keeping(() => {
+    var tracker = repeating_tracker()
+    for number in 2..12 { _ = tracker.sign_off("A #{number}", start) }
+    ids = tracker.logbook.steps.keys()
+    tracker = restore_with(tracker.logbook, each(ids, ids.sorted(), ids.reversed()))
+
+    for latest in reverse 0..11 {
+      for id in ids[..latest] {
+        expect tracker.withdraw_sign_off(id, inspect()) fails :next_step_signed_off
+      }
+
+      expect tracker.withdraw_sign_off(ids[latest], inspect()) is none
+      expect tracker.logbook.steps.keys().sorted() == ids[..latest + 1].sorted()
+    }
+
+    expect tracker.logbook.steps["A"].is_waiting()
+  })
+}
+
+test "a sign-off whose next step was edited out stands" {
+  runs.keeping(() => {
+    var tracker = repeating_tracker()
+    done_at = totals_at(1030, 520, "2027-01-20")
+    _ = fly_to(edit tracker, done_at)
+    _ = tracker.sign_off("A #2", done_at)
+    tracker = restore_with(tracker.logbook, ["A", "A #3"])
+    expect tracker.withdraw_sign_off("A", inspect()) fails :next_step_missing
   })
 }
