@@ -34,6 +34,8 @@ type Call =
   | extend(Id, [Small; 3])
   | sign_off(Id, lag: [Lag; 3], is_final: Bool)
   | sign_off_newest(lag: [Small; 3])
+  | withdraw(Id, action: Id)
+  | withdraw_recent(back: Small, action: Id)
   | fly(tenths: Small, cycles: Small, day: Limit)
   | fly_far(tenths: Small, cycles: Small, day: FarDay)
   | advance(day: Limit)
@@ -43,6 +45,7 @@ type Call =
 data ModelStep {
   id: Text,
   first_id: Text,
+  action: Text,
   original: [Int?; 3],
   due: [Int?; 3],
   margin: [Small; 3],
@@ -50,15 +53,21 @@ data ModelStep {
   repeat: [Small?; 3]?,
   is_extended: Bool = false,
   fired_at: [Int; 3]? = none,
+  has_failed: Bool = false,
+  deferred_by: Text? = none,
   last_done_at: [Int; 3]? = none,
   done_at: [Int; 3]? = none,
   is_final: Bool = false,
 }
 
-fn ModelStep.has_failed(self) -> Bool { @first_id == "broken" and @fired_at is not none }
-
-// `told` has what each action was told, in the order that they ran.
-data Model { tail: Text, used: [Int; 3], steps: List<ModelStep> = [], told: List<Crossing> = [] }
+// `ran` has the actions in the order that they ran, and `told` has what each was told.
+data Model {
+  tail: Text,
+  used: [Int; 3],
+  steps: List<ModelStep> = [],
+  ran: List<Text> = [],
+  told: List<Crossing> = [],
+}
 
 // Returns whether the call is accepted.
 fn Model.apply(edit self, call: Call) -> Bool {
@@ -70,6 +79,7 @@ fn Model.apply(edit self, call: Call) -> Bool {
       @steps.push(ModelStep {
         id: id.text,
         first_id: id.text,
+        action: id.text,
         original,
         due: original,
         margin,
@@ -97,6 +107,11 @@ fn Model.apply(edit self, call: Call) -> Bool {
       id = copy (@steps.last() else return false).id
       if not @sign_off(id, [lag[0], lag[1], lag[2]], is_final: false) { return false }
     }
+    :withdraw(id, action) => if not @withdraw(id.text, action.text) { return false }
+    :withdraw_recent(back, action) => {
+      id = copy (@steps.get(@steps.size - 1 - back) else return false).id
+      if not @withdraw(id, action.text) { return false }
+    }
     :fly(tenths, cycles, day) => @used = [@used[0] + tenths, @used[1] + cycles, max(@used[2], day)]
     :fly_far(tenths, cycles, day) => {
       if day > @used[2] + 180 { return false }
@@ -104,7 +119,9 @@ fn Model.apply(edit self, call: Call) -> Bool {
     }
     :advance(day) => @used[2] = max(@used[2], day)
     :advance_far(day) => @used[2] = max(@used[2], day)
-    :restart => {}
+    :restart => {
+      for edit step in @steps { step.action = step.first_id }
+    }
   }
 
   @fire(is_urgent: true)
@@ -112,7 +129,7 @@ fn Model.apply(edit self, call: Call) -> Bool {
   true
 }
 
-fn Model.first_id(self, id: Str) -> Text { @steps.filter(step => step.id == id)[0].first_id }
+fn Model.has_failed(self, id: Str) -> Bool { @steps.any(step => step.id == id and step.has_failed) }
 
 fn Model.ids_to_ask_for(self) -> List<Text> {
   @steps
@@ -149,10 +166,25 @@ fn Model.sign_off(edit self, id: Str, lag: [Int; 3], is_final: Bool) -> Bool {
       due,
       is_extended: false,
       fired_at: none,
+      has_failed: false,
+      deferred_by: id,
       last_done_at: done_at,
     })
   }
 
+  true
+}
+
+// Returns whether the withdrawal is accepted.
+fn Model.withdraw(edit self, id: Str, action: Str) -> Bool {
+  at = @steps.find_where(step => step.id == id and step.done_at is not none) else return false
+  for next in @steps.filter(step => step.deferred_by == id) {
+    if next.fired_at is not none or next.is_extended or next.done_at is not none { return false }
+  }
+
+  @steps[at].done_at = none
+  @steps[at].action = action
+  @steps.retain(step => step.deferred_by != id)
   true
 }
 
@@ -164,6 +196,8 @@ fn Model.fire(edit self, is_urgent: Bool) {
         and step.done_at is none
         and [0, 1, 2].any(kind => step.due[kind] is some(limit) and @used[kind] >= limit) {
       step.fired_at = @used
+      step.has_failed = step.action == "broken"
+      @ran.push(step.action)
       thresholds = thresholds_of(step.due)
       @told.push(Crossing { tail: @tail, step: step.id, thresholds, totals: totals_of(@used) })
     }
@@ -174,7 +208,7 @@ port Actions {
   ran(id: Str, crossing: Crossing)
 }
 
-// Each action records the id that it was stored under, so one that's run for another step shows.
+// Each action records the id that it was made for, so one that's run for another step shows.
 fn action(id: Str) -> deferred.FollowUp {
   crossing => {
     Actions.ran(id, crossing)
@@ -221,6 +255,12 @@ fn sign_off(edit tracker: Tracker, id: Str, lag: [Int; 3], is_final: Bool) -> Li
   }
 }
 
+// Returns what the withdrawal fired, or none if it was refused.
+fn withdraw(edit tracker: Tracker, id: Str, action_id: Id) -> List<Firing>? {
+  firing = tracker.withdraw_sign_off(id, action(action_id.text)) catch _ { return none }
+  if firing is some(fired) { [fired] } else { [] }
+}
+
 // Returns what the call fired, or none if it was refused. A restart adds the ids that it asks for.
 fn apply(edit tracker: Tracker, call: Call, edit asked: List<Text>) -> List<Firing>? {
   match call {
@@ -251,6 +291,11 @@ fn apply(edit tracker: Tracker, call: Call, edit asked: List<Text>) -> List<Firi
       ids = tracker.logbook.steps.keys()
       sign_off(edit tracker, try ids.last(), [lag[0], lag[1], lag[2]], is_final: false)
     }
+    :withdraw(id, action_id) => withdraw(edit tracker, id.text, action_id)
+    :withdraw_recent(back, action_id) => {
+      ids = tracker.logbook.steps.keys()
+      withdraw(edit tracker, try ids.get(ids.size - 1 - back), action_id)
+    }
     :fly(tenths, cycles, day) =>
       tracker.add_flight(Flight { hours: Hours.units(tenths), cycles, day: day_of(day) })
     :fly_far(tenths, cycles, day) => {
@@ -280,7 +325,7 @@ fn expect_same_state(logbook: Logbook, model: Model) {
     expect step.margin == grace_of(expected.margin) and step.is_extended() == expected.is_extended
     expect step.is_urgent == expected.is_urgent
     expect step.fired_at == expected.fired_at.map(used => totals_of(used))
-    expect step.failure == if expected.has_failed() { "broken" } else { none }
+    expect step.failure == if expected.has_failed { "broken" } else { none }
     expect step.repeat == expected.repeat.map(intervals_of)
     expect step.origin == expected.last_done_at.map(used => deferred.Origin {
       first_step: expected.first_id,
@@ -294,7 +339,7 @@ fn expect_same_state(logbook: Logbook, model: Model) {
   }
 
   expect logbook.failed_steps()
-    == model.steps.filter(step => step.has_failed() and step.done_at is none).map(step => step.id)
+    == model.steps.filter(step => step.has_failed and step.done_at is none).map(step => step.id)
 }
 
 // Makes each call on both, and returns the model as it ends up.
@@ -308,16 +353,18 @@ fn compare(tail: Str, start: [Small; 3], calls: [Call]) -> Model {
       expect (firings is not none) == model.apply(call)
       if call is :restart { expect asked == model.ids_to_ask_for() }
       for firing in firings else [] {
-        is_broken = model.first_id(firing.step) == "broken"
+        is_broken = model.has_failed(firing.step)
         expect firing.outcome == if is_broken { :failed("broken") } else { :done }
         reported.push(firing.step)
       }
 
-      ran = model.told.map(crossing => crossing.step)
-      expect Actions.ran.calls.map(each => each.args.id) == ran.map(id => model.first_id(id))
-      expect reported == ran
+      expect Actions.ran.calls.map(each => each.args.id) == model.ran
+      expect reported == model.told.map(crossing => crossing.step)
       expect Actions.ran.calls.map(each => each.args.crossing) == model.told
       expect_same_state(tracker.logbook, model)
+
+      // Providers ignore a step's id the second time, so even one that was freed fires only once.
+      expect Set.of(reported).size == reported.size
     }
 
     model
@@ -391,4 +438,30 @@ test "the tracker agrees with the model on a repeat that's signed off many times
   }
 
   _ = compare("G-ABCD", [0; 3], calls)
+}
+
+// A withdrawal turns on what became of the next step, so this tries each short history of a repeat.
+test "the tracker agrees with the model on each way to sign off a repeat and withdraw that" {
+  var calls: List<Call> = [
+    :defer(:a, [none, 2, none], margin: [1; 3], is_urgent: false, repeat: [none, 3, none]),
+    :sign_off_newest([0; 3]),
+  ]
+
+  for _ in 0..3 {
+    calls.push(
+      each(
+        Call.fly(tenths: 0, cycles: 2, day: 0),
+        Call.extend(:a_2, [1; 3]),
+        Call.sign_off_newest([0; 3]),
+        Call.sign_off(:a_2, [1; 3], is_final: true),
+        Call.defer(:a_3, [none, 4, none], margin: [0; 3], is_urgent: true, repeat: none),
+        Call.withdraw(:a, action: :broken),
+        Call.withdraw(:a_2, action: :b),
+        Call.restart,
+      )
+    )
+  }
+
+  calls += [:withdraw(:a_2, action: :c), :withdraw(:a, action: :b), :sign_off(:a, [0; 3], false)]
+  _ = compare("G-ABCD", [0; 3], calls + [:fly(tenths: 0, cycles: 3, day: 0)])
 }
