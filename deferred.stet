@@ -80,6 +80,10 @@ pub unique type Tracker { pub readonly logbook: Logbook, follow_ups: Map<Text, F
   claim every pub method except [withdraw_sign_off] {
     before call_action(crossing, _) { not (old @logbook).is_signed_off(crossing.step) }
   }
+  // A withdrawal may run its step's action, but not until the sign-off is gone.
+  claim every pub method {
+    before run_action(id, _, logbook) { not logbook.is_signed_off(id) }
+  }
   // An ordinary action may take any time, so no urgent one is ever left waiting behind it.
   claim every pub method {
     before call_action(crossing, _) { not crossing.holds_up_urgent_step(old @logbook) }
@@ -267,6 +271,69 @@ pub fn Tracker.sign_off(edit self, id: Str, done_at: Totals, is_final: Bool = fa
 // its thresholds, the action runs now, and the result says how it ended.
 pub fn Tracker.withdraw_sign_off(edit self, id: Str, take follow_up: FollowUp) -> Firing?
     fails WithdrawRefusal | OutOfTime uses tasks {
+  spec before = old @logbook
+  spec is_overdue = before.steps.get(id) is some(step) and step.is_overdue_at(before.totals)
+
+  // The reason that a planner is given is the first that applies.
+  claim match before.steps.get(id) {
+    none => fails :unknown_step
+    some(step) => if step.sign_off is none {
+      fails :not_signed_off
+    } else if step.repeat is not none
+        and step.sign_off?.is_final == false
+        and not (any other: Text { before.is_next_step(other, id) }) {
+      fails :next_step_missing
+    } else if (any other, next in before.steps {
+      before.is_next_step(other, id) and next.fired_at is not none
+    }) {
+      fails :next_step_fired
+    } else if (any other, next in before.steps {
+      before.is_next_step(other, id) and next.thresholds != next.original
+    }) {
+      fails :next_step_extended
+    } else if (any other, next in before.steps {
+      before.is_next_step(other, id) and next.sign_off is not none
+    }) {
+      fails :next_step_signed_off
+    } else if is_overdue and is_out_of_time returned true {
+      fails OutOfTime {}
+    } else {
+      succeeds
+    }
+  }
+
+  claim if fails { identical(@logbook, before) }
+  claim if succeeds { @logbook.is_withdrawn_from(before, id) }
+  claim if succeeds { @logbook.steps.keys() == before.ids_without_next_step(id) }
+
+  // Whichever step leaves, it's of this inspection, and nothing that happened to it is lost.
+  claim @logbook.totals == before.totals
+  claim every other, step in before.steps {
+    other == id
+      or @logbook.steps.get(other) == step
+      or (step.first_id(other) == before.steps[id].first_id(id)
+        and step.fired_at is none
+        and step.thresholds == step.original
+        and step.sign_off is none)
+  }
+
+  claim run_action.calls.size == if succeeds and is_overdue { 1 } else { 0 }
+  claim before call_action(crossing, _) {
+    crossing == Crossing {
+      tail: before.tail,
+      step: id,
+      thresholds: before.steps[id].thresholds,
+      totals: before.totals,
+    }
+  }
+
+  claim if succeeds { (result is not none) == is_overdue }
+  claim if succeeds {
+    every run_action(_, _, _) returned firing {
+      result == firing and firing.is_recorded_in(@logbook)
+    }
+  }
+
   next_id = @logbook.check_withdrawal(id)
   step = @logbook.steps[id]
   if is_out_of_time() and not step.has_fired() and step.thresholds.is_crossed_by(@logbook.totals) {
@@ -420,6 +487,8 @@ fn Tracker.move_to(edit self, totals: Totals) -> List<Firing> fails OutOfTime {
     if @logbook.steps[id].needs_action() { @follow_ups[id] = follow_up }
   }
 
+  prove every other: Text { fired.has(other) == (old @logbook).would_fire(other, totals) }
+  prove every other: Text { @follow_ups.has(other) == @logbook.needs_action(other) }
   proof logbook.flights_keep_repeats(old @logbook, @logbook)
   firings
 }

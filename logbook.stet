@@ -154,6 +154,10 @@ fn numbered(first_id: Str, number: Int) -> Text { "{first_id} #{number}" }
 // Returns the id of the step that would leave with this step's sign-off, if any, or fails with the
 // first reason that there is to refuse the withdrawal.
 internal fn Logbook.check_withdrawal(self, id: Str) -> Text? fails WithdrawRefusal {
+  claim if succeeds {
+    every other: Text { @is_next_step(other, id) == (result == other) }
+  }
+
   step = @steps.get(id) else fail :unknown_step
   sign_off = step.sign_off else fail :not_signed_off
   if step.repeat is none or sign_off.is_final { return none }
@@ -174,6 +178,11 @@ internal fn Logbook.check_withdrawal(self, id: Str) -> Text? fails WithdrawRefus
 // several repeats one origin, so their numbers decide. The logbook's order would tell too, but not
 // after a store has sorted the keys of its JSON.
 fn Logbook.repeat_after(self, id: Str, origin: Origin) -> Text? {
+  claim match result {
+    some(next_id) => @is_repeat_after(next_id, id, origin)
+    none => not @has_repeat_after(id, origin)
+  }
+
   var next_id: Text? = none
   for other, step in @steps {
     if step.origin != origin or not is_numbered_before(id, other) { continue }
@@ -192,12 +201,29 @@ fn is_numbered_before(id: Str, other: Str) -> Bool {
 // Withdraws a step's sign-off, and takes out any step that it deferred. Returns whether the step
 // then fired, as it does if the aircraft reached one of its thresholds while it was signed off.
 internal fn Logbook.withdraw_sign_off(edit self, id: Str) -> Bool fails WithdrawRefusal {
-  // `swap_remove` would change the order of the other steps.
-  if @check_withdrawal(id) is some(next_id) { @steps.retain((other, _) => other != next_id) }
+  claim if fails { identical(self, old self) }
+  claim if succeeds { @is_withdrawn_from(old self, id) }
+  claim if succeeds { result == (old @steps)[id].is_overdue_at(@totals) }
+  claim if succeeds { @steps[id].failure == (old @steps)[id].failure }
+  claim if succeeds { @steps.keys() == (old self).ids_without_next_step(id) }
 
+  // `swap_remove` would change the order of the other steps.
+  if @check_withdrawal(id) is some(next_id) {
+    @steps.retain((other, _) => other != next_id)
+    prove @steps.keys() == (old @steps).keys().filter(other => other != next_id)
+    prove every other in (old @steps).keys() {
+      (other != next_id) == not (old self).is_next_step(other, id)
+    }
+
+    prove @steps.keys() == (old self).ids_without_next_step(id)
+  }
+
+  prove @steps.keys() == (old self).ids_without_next_step(id)
   edit step = @steps[id]
   step.withdraw_sign_off()
-  step.fire_if_due(@totals)
+  has_fired = step.fire_if_due(@totals)
+  proof withdrawals_keep_repeats(old self, self, id)
+  has_fired
 }
 
 // Takes the aircraft to these totals. Returns the ids of the steps that they fired, in the order
@@ -316,6 +342,51 @@ internal spec fn Logbook.is_signed_off_from(
     }
 }
 
+// Whether this is `before` with one sign-off withdrawn, the step that it deferred taken out, and no
+// other change.
+internal spec fn Logbook.is_withdrawn_from(self, before: Logbook, id: Str) -> Bool {
+  before.steps.get(id) is some(was)
+    and @tail == before.tail
+    and @totals == before.totals
+    and @steps.has(id)
+    and @steps[id].is_withdrawal_of(was, @totals)
+    and every other: Text {
+      if before.is_next_step(other, id) {
+        not @steps.has(other)
+      } else {
+        other == id or @steps.get(other) == before.steps.get(other)
+      }
+    }
+}
+
+internal spec fn Logbook.ids_without_next_step(self, id: Str) -> [Text] {
+  @steps.keys().filter(other => not @is_next_step(other, id))
+}
+
+// Whether `next_id` is the step that the sign-off of `id` deferred.
+internal spec fn Logbook.is_next_step(self, next_id: Str, id: Str) -> Bool {
+  @steps.get(id) is some(step)
+    and step.repeat is not none
+    and step.sign_off is some(SignOff { done_at, is_final: false })
+    and @is_repeat_after(next_id, id, Origin { first_step: step.first_id(id), done_at })
+}
+
+// Whether `next_id` has the lowest number of the repeats that have this origin and come after `id`.
+spec fn Logbook.is_repeat_after(self, next_id: Str, id: Str, origin: Origin) -> Bool {
+  @steps.get(next_id) is some(next)
+    and next.origin == origin
+    and is_numbered_before(id, next_id)
+    and every other, step in @steps {
+      if step.origin == origin and is_numbered_before(id, other) {
+        other == next_id or is_numbered_before(next_id, other)
+      }
+    }
+}
+
+spec fn Logbook.has_repeat_after(self, id: Str, origin: Origin) -> Bool {
+  any other, step in @steps { step.origin == origin and is_numbered_before(id, other) }
+}
+
 internal spec fn Logbook.is_lowest_unused(self, id: Str, first_id: Str) -> Bool {
   not @steps.has(id) and any number: Int {
     number >= 2
@@ -366,7 +437,9 @@ internal spec fn Logbook.is_urgent(self, id: Str) -> Bool {
 // Whether each repeating inspection has exactly one step that either isn't signed off or was signed
 // off as final.
 internal spec fn Logbook.keeps_each_repeat(self) -> Bool {
-  (every id, step in @steps { @steps.has(step.first_id(id)) })
+  (every id, step in @steps {
+    @steps.get(step.first_id(id)) is some(first) and first.origin is none
+  })
     and (every id, step in @steps {
       if step.repeat is not none {
         any other: Text { @is_last_of(step.first_id(id), other) }
@@ -389,6 +462,32 @@ internal proof fn flights_keep_repeats(before: Logbook, after: Logbook) {
   prove every first_id: Text {
     every id: Text {
       after.is_last_of(first_id, id) == before.is_last_of(first_id, id)
+    }
+  }
+}
+
+// A withdrawn step becomes its inspection's last, in place of the step that leaves.
+proof fn withdrawals_keep_repeats(before: Logbook, after: Logbook, id: Str) {
+  require after.is_withdrawn_from(before, id)
+  require before.steps[id].sign_off is some(sign_off)
+    and if before.steps[id].repeat is not none and not sign_off.is_final {
+      any next_id, next in before.steps {
+        before.is_next_step(next_id, id) and next.sign_off is none
+      }
+    }
+
+  claim if before.keeps_each_repeat() { after.keeps_each_repeat() }
+
+  if not before.keeps_each_repeat() { return }
+  spec first = before.steps[id].first_id(id)
+  prove every first_id: Text {
+    every other: Text {
+      after.is_last_of(first_id, other)
+        == if first_id == first and before.steps[id].repeat is not none {
+          other == id
+        } else {
+          before.is_last_of(first_id, other)
+        }
     }
   }
 }

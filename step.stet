@@ -234,6 +234,23 @@ internal spec fn Step.is_sign_off_of(self, before: Step, sign_off: SignOff) -> B
     and @sign_off == sign_off
 }
 
+// Whether this is `before` without its sign-off, and fired if that left it due at `totals`.
+internal spec fn Step.is_withdrawal_of(self, before: Step, totals: Totals) -> Bool {
+  @has_same_terms(before)
+    and @thresholds == before.thresholds
+    and @sign_off is none
+    and (if before.is_overdue_at(totals) {
+      @fired_at == totals
+    } else {
+      @fired_at == before.fired_at and @failure == before.failure
+    })
+}
+
+// Whether it hasn't fired though these totals reach a threshold, which only a sign-off allows.
+internal spec fn Step.is_overdue_at(self, totals: Totals) -> Bool {
+  @fired_at is none and not @thresholds.is_ahead_of(totals)
+}
+
 // Whether this is the step that's deferred when `before`, whose id is `before_id`, is signed off.
 internal spec fn Step.is_repeat_of(self, before: Step, before_id: Str, done_at: Totals) -> Bool {
   before.repeat is some(intervals)
