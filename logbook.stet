@@ -211,11 +211,6 @@ internal fn Logbook.withdraw_sign_off(edit self, id: Str) -> Bool fails Withdraw
   if @check_withdrawal(id) is some(next_id) {
     @steps.retain((other, _) => other != next_id)
     prove @steps.keys() == (old @steps).keys().filter(other => other != next_id)
-    prove every other in (old @steps).keys() {
-      (other != next_id) == not (old self).is_next_step(other, id)
-    }
-
-    prove @steps.keys() == (old self).ids_without_next_step(id)
   }
 
   prove @steps.keys() == (old self).ids_without_next_step(id)
