@@ -6,7 +6,7 @@
 
 ## Rules that must always hold
 1. Adding a flight never lowers the aircraft's hours or cycles, and the calendar never goes back.
-2. No step is missed: its action fires as soon as any one of its thresholds is reached, and not before. The one exception is a step that was signed off first, and that fires as soon as its sign-off is withdrawn.
+2. No step is missed: its action fires as soon as any one of its thresholds is reached, and not before. The one exception is a step that was signed off first. If that's withdrawn after a threshold was reached, the step fires then.
 3. No step's action fires twice, and a step that has fired is never due again.
 4. A step is extended at most once.
 5. An extended threshold is never more than the original plus the directive's margin.
@@ -30,7 +30,6 @@
 - A sign-off fires nothing but the next step, so a task that's out of time can still make one whose next step isn't due.
 - A step that doesn't repeat can be signed off as final too. The mark is kept, and changes nothing.
 - A sign-off may be at the very totals of the one before it. Its next step is then due at the same original thresholds.
-- A sign-off can't be withdrawn while its next step is signed off, since that sign-off would go too. An inspection's sign-offs are withdrawn one at a time, the latest first.
 - A withdrawal fires nothing but its own step, so a task that's out of time can still make one whose step isn't due.
 - Paperwork that's several intervals late defers one next step, which fires once. The intervals that were missed get no steps of their own.
 - An interval that's too long ever to fit isn't refused when its step is deferred. Only a final sign-off of that step is then accepted.

@@ -1,6 +1,6 @@
 # deferred
 
-A Stet package that stores the follow-up actions of an aircraft's deferred directive steps. It runs each action once, when the aircraft first reaches the step's hours, cycles or date, and lets a planner extend a step once, within the directive's margin. A planner signs a step off when its work is done, and an inspection that repeats is then deferred again.
+A Stet package that stores the follow-up actions of an aircraft's deferred directive steps. It runs each action once, when the aircraft first reaches the step's hours, cycles or date, and lets a planner extend a step once, within the directive's margin. A planner signs a step off when its work is done, and an inspection that repeats is then deferred again. A sign-off that was a mistake can be withdrawn.
 
 Add it to a program with `stet add PATH fleet/deferred`, where PATH is this folder. Then put `may use tasks` below its entry in your package.stet, indented by two spaces. It needs that to ask whether your task has been canceled.
 
@@ -27,6 +27,10 @@ test "the repeat inspection opens a work order, and comes due again" with deferr
     expect tracker.add_flight(Flight { hours: 0.1, cycles: 1, day })[0].outcome == :done
     expect WorkOrders.opened.size == 1
 
+    // The hours are mistyped, so the planner withdraws the sign-off and makes the right one.
+    _ = tracker.sign_off("AD-27-01 (h)", Totals { hours: 12_265, cycles: 8301, day })
+    expect tracker.withdraw_sign_off("AD-27-01 (h)", inspect) is none
+
     done_at = Totals { hours: 12_625, cycles: 8301, day }
     expect tracker.sign_off("AD-27-01 (h)", done_at)?.id == "AD-27-01 (h) #2"
     expect tracker.logbook.steps["AD-27-01 (h) #2"].thresholds.hours == 13_225
@@ -42,11 +46,12 @@ A `Tracker` is for one aircraft. It holds code, so it lives inside a call of `ru
 | Call | What it does |
 |-|-|
 | `Tracker.new(tail, totals)` | Starts from the aircraft's lifetime hours and cycles, and the day. |
-| `defer(id, thresholds, action, margin, is_urgent, repeat)` | Stores a step. If it's already due, its action runs now. It needs a threshold and an id that this aircraft has never used. |
+| `defer(id, thresholds, action, margin, is_urgent, repeat)` | Stores a step. If it's already due, its action runs now. It needs a threshold and an id that isn't in the logbook. |
 | `add_flight(flight)` | Adds hours and cycles, moves the calendar, and runs the actions that are now due. Give each flight once. One that's logged late still counts, however old it is. |
 | `advance_to(day)` | Does the same with no flight. The package reads no clock, so call this each day, and before an extension. It has no limit, and the calendar never goes back, so take the day from a clock. |
 | `extend(id, grace)` | Moves a waiting step's thresholds later, once. |
 | `sign_off(id, done_at, is_final)` | Records that a step's work was done, and defers the next step if it repeats. |
+| `withdraw_sign_off(id, action)` | Takes a sign-off back, with any step that it deferred. If its step is now due, the action runs now. |
 | `logbook` | The totals and the steps, to read or to save as JSON. |
 | `Tracker.restore(logbook, follow_up_for)` | Carries on from a saved logbook, and asks for the action of each step that isn't signed off and is either waiting or repeating. It asks by the step's id, or for a repeat by the first step's, so you needn't know the numbered ones. |
 
@@ -54,9 +59,9 @@ A `Tracker` is for one aircraft. It holds code, so it lives inside a call of `ru
 
 **Mark each grounding urgent,** as in `tracker.defer(id, due, deferred.ground_tail(why), is_urgent: true)`, or it may wait behind a work order that hangs. When one call fires several steps, the urgent ones' actions run first and then the ordinary ones', each group in the order that they were deferred. The call returns the firings in the order that they ran. The mark changes nothing else. It's the step's `is_urgent` in the logbook, and can't be changed. A logbook that was saved without marks has only ordinary steps, its groundings included.
 
-**An action that fails isn't run again.** `defer`, `add_flight`, `advance_to` and `sign_off` return how each action ended, and `logbook.failed_steps()` lists those that someone has to follow up by hand, until they're signed off.
+**An action that fails isn't run again.** `defer`, `add_flight`, `advance_to`, `sign_off` and `withdraw_sign_off` return how each action ended, and `logbook.failed_steps()` lists those that someone has to follow up by hand, until they're signed off.
 
-**Signing off.** `done_at` is the aircraft's totals when the work was done. They may be behind the tracker's, which don't move, so log the flights first. A waiting step that's signed off never fires, and one that has fired keeps its firing and any failure's reason. Either way its id stays used, and it can't be extended. The sign-off is the step's `sign_off` in the logbook. It can't be changed or undone, so check what people type.
+**Signing off.** `done_at` is the aircraft's totals when the work was done. They may be behind the tracker's, which don't move, so log the flights first. A waiting step doesn't fire while it's signed off, and one that has fired keeps its firing and any failure's reason. Either way its id stays used, and it can't be extended. The sign-off is the step's `sign_off` in the logbook. It changes only by being withdrawn, which isn't always possible, so check what people type.
 
 **Repeats.** Give `defer` a `repeat`, with any of hours, cycles, and either days or months. One with no interval, or with any of 0, fails with `:bad_repeat`. Signing such a step off defers the next one, and firing alone doesn't. The next step:
 - is due at each interval after `done_at`, whether the work was early, extended or late.
@@ -74,11 +79,26 @@ A sign-off that's refused changes nothing and runs no action. It fails with the 
 5. `:out_of_range`, if a threshold of the next step would be.
 6. `OutOfTime`, if the next step would fire.
 
+**Withdrawing a sign-off.** Give `withdraw_sign_off` the step's id and its action, which is the step's from then on. The sign-off, final or not, leaves no record. The step keeps its place and all else, so it's waiting or listed as failed as it was before, and can be signed off again. If the sign-off deferred a next step, that leaves the logbook, and its id is free again.
+
+If the step hadn't fired and the aircraft has since reached one of its thresholds, **it fires in that call,** even if you're about to sign it off again. The call returns that `Firing`, or else none.
+
+A withdrawal that's refused changes nothing and runs no action. It fails with the first of these that applies:
+1. `:unknown_step`
+2. `:not_signed_off`
+3. `:next_step_missing`, if the step that the sign-off deferred was edited out of the logbook.
+4. `:next_step_fired`, since that step could then fire twice.
+5. `:next_step_extended`, since it could then be extended twice.
+6. `:next_step_signed_off`. Withdraw that sign-off first.
+7. `OutOfTime`, if the step would fire.
+
+After 4 or 5, the sign-off stands for good. If it left the inspection due at the wrong time, sign the next step off as final, and defer the inspection under a new id.
+
 **Mistyped dates.** A flight that's dated more than 180 days after the tracker's day fails with `TooFarAhead`, which gives both dates. It changes nothing and runs no action. A smaller slip isn't caught and can't be undone, so check the dates that people type. For an aircraft that's back from storage, call `advance_to` before its first flight. If several refusals apply, `OutOfRange` comes first, then `TooFarAhead`, then `OutOfTime`.
 
-**Deadlines.** If your task is already canceled or past its deadline, a call that would fire a step fails with `OutOfTime` and changes nothing. Make that call again later, with the same flight, step, day or sign-off. If the time runs out during a call, its steps still count as fired. Those whose requests never left fail with "the work order was never sent" or "the grounding was never sent", so there's nothing to look for in the other system. A request that may have left fails with "no clear answer, so …".
+**Deadlines.** If your task is already canceled or past its deadline, a call that would fire a step fails with `OutOfTime` and changes nothing. Make that call again later, with the same flight, step, day, sign-off or withdrawal. If the time runs out during a call, its steps still count as fired. Those whose requests never left fail with "the work order was never sent" or "the grounding was never sent", so there's nothing to look for in the other system. A request that may have left fails with "no clear answer, so …".
 
-**Saving.** Save the logbook after each call, and read it with `json.decode_saved<Logbook>`, since `json.decode` would silently drop a threshold whose name is misspelled. Keep one tracker for an aircraft at a time. A tracker that's restored from an older logbook, as after a crash between an action and the save, runs that action again. So have your providers ignore a repeat of a crossing's `tail` and `step`. A logbook from before sign-offs and repeats opens with none.
+**Saving.** Save the logbook after each call, and read it with `json.decode_saved<Logbook>`, since `json.decode` would silently drop a threshold whose name is misspelled. Keep one tracker for an aircraft at a time. A tracker that's restored from an older logbook, as after a crash between an action and the save, runs that action again. So have your providers ignore a repeat of a crossing's `tail` and `step`. A logbook from before sign-offs and repeats opens with none, and the sign-offs in one from before withdrawals can be withdrawn.
 
 **Fakes.** A test that says `with deferred` gets a fake of each port. It can read `WorkOrders.opened` and `Grounding.grounded`, and set either's `refusal` to make it refuse.
 
@@ -92,9 +112,12 @@ A sign-off that's refused changes nothing and runs no action. It fails with the 
 - An action is told the aircraft's tail and new totals, its step's id, and the thresholds in force, which are the extended ones after an extension.
 - The call returns how each action ended. A failure's reason is kept on its step, no later call changes it, and `failed_steps` lists just the steps that have one and aren't signed off.
 - A step that has fired stays fired. Its action is gone, unless it repeats and is yet to be signed off.
-- Once a step is signed off, it never fires, no action runs for it, and its sign-off never changes. Signing off changes nothing else about it, no other step that was there, and none of the totals.
+- While a step is signed off, it doesn't fire and no action runs for it. Its sign-off changes only by being withdrawn. Signing off changes nothing else about it, no other step that was there, and none of the totals.
 - A sign-off is refused with the first of the six reasons that applies, and is otherwise accepted.
 - A sign-off defers a next step just when its step repeats and it isn't final. That step's original thresholds are exactly its intervals after the work, and it has the same margin, mark and intervals, no extension, and the lowest unused number from 2 up. It fires in that call just when it's already due.
+- A withdrawal takes away its step's sign-off and the next step, if one was deferred. It fires its step just when that hadn't fired and is due. It changes nothing else about the step, no other step, none of the totals and not the steps' order.
+- A step that a withdrawal takes out is of the same inspection, has that sign-off's totals as its `origin`, and hadn't fired, been extended or been signed off.
+- A withdrawal is refused with the first of the seven reasons that applies, and is otherwise accepted.
 - From a new tracker on, a repeating inspection has exactly one step that isn't signed off, until a final sign-off leaves it none. That holds across restarts, if the logbook wasn't edited.
 - A step is extended at most once, by exactly the grace that was granted. No threshold is ever earlier than the original, or later than the original plus the margin.
 - An extension is accepted exactly when the step is waiting and unextended, and the grace is within the margin, moves a threshold and stays in range.
@@ -107,15 +130,16 @@ A sign-off that's refused changes nothing and runs no action. It fails with the 
 
 ## What's only tested
 - The one line that calls an action. The proofs count and read the calls of `call_action`, which holds it.
-- That the action which runs is the one that was stored with its step, or handed on from the step before, or that `restore` was given for it. Also which ids `restore` asks for, and that it accepts every logbook.
+- That the action which runs is the one that was stored with its step, or handed on from the step before, or that `restore` or a withdrawal was given for it. Also which ids `restore` asks for, and that it accepts every logbook.
 - How a repeat's id is spelled from the first step's id and its number.
+- That a withdrawal finds the very step that its sign-off deferred, so that `:next_step_missing` takes an edited logbook. The proofs take the next step to be the first repeat with that `origin` whose id comes after its own, by length and then by text.
 - That the logbook keeps its steps, and lists the failed ones, in the order that they were deferred.
 - The ports' 30 seconds, that the checks for time notice a cancel or a deadline, so that a request with no time to leave isn't called doubtful, and that a grounding is still sent for 5 seconds after the deadline passes during a call. All are on simulated time. Lost and late calls are simulated too.
 - That an importer can't copy a tracker, use it from two tasks or change its logbook. The compiler refuses each, and test/misuse.sh checks that it still does. Nothing stops one from restoring a second tracker from the same logbook, and both would then run its actions.
 - The names and layout of the JSON, that older logbooks open, the fakes, and that a program needs only the one grant (slow/importer.sh, which the gate leaves out).
-- Size: test/lifetime.stet flies 100,000 flights past 2,000 steps in about a second. Each flight looks at every step. test/daily_check.stet signs off a daily check for ten years in under a second. Each sign-off looks at every earlier repeat's id.
+- Size: test/lifetime.stet flies 100,000 flights past 2,000 steps in about a second. Each flight looks at every step. test/daily_check.stet signs off a daily check for ten years in under a second. Each sign-off looks at every earlier repeat's id. test/many_withdrawals.stet withdraws as many sign-offs in under a second. Each withdrawal that takes a step out looks at every step.
 
-The tracker is also compared with a model, on generated calls and restarts, on each way to extend a step and then reach it, on each mix of marks among four steps, and on a repeat that's signed off many times. That covers which actions run, their order, what they're told, and every step's record.
+The tracker is also compared with a model, on generated calls and restarts, on each way to extend a step and then reach it, on each mix of marks among four steps, on a repeat that's signed off many times, and on each short history of a repeat before a withdrawal. That covers which actions run, their order, what they're told, and every step's record.
 
 ## What's checked at run time
 Reading a logbook rejects one with a step that's beyond its margin, that's due and still waiting, or that fired early: short of its thresholds, or at totals that the aircraft hasn't reached. It also rejects a sign-off that's ahead of the totals or behind its step's `origin`, intervals that `defer` would refuse, and a repeat whose original thresholds aren't its intervals after its `origin`. It can't notice an edit that leaves a possible logbook, such as a step, an extension or an urgent mark that was taken out. Nor does it compare one step with another, so it doesn't notice a repeat that was taken out or doubled.
