@@ -103,36 +103,58 @@ After 4 or 5, the sign-off stands for good. If it left the inspection due at the
 **Fakes.** A test that says `with deferred` gets a fake of each port. It can read `WorkOrders.opened` and `Grounding.grounded`, and set either's `refusal` to make it refuse.
 
 ## What's proved
+**Totals and thresholds**
 - A new tracker has the tail and totals that it was given, and no steps. Its tail never changes.
-- `Thresholds.after` turns each interval that's given, even one of 0, into a threshold exactly that long after the first action, and adds no others. It's refused just when one would be out of range.
 - A flight adds exactly its hours and cycles. No call lowers either total, or turns the calendar back.
-- Only `advance_to` moves the calendar by more than 180 days. A flight that's in range is refused with `TooFarAhead` just when it's dated further ahead than that, and the refusal has the two dates.
-- A step that isn't signed off fires in the call that first reaches any of its thresholds, and not before. Every waiting step has an action, and that call runs an action for it exactly once.
-- A call runs its actions, and returns their firings, in this order: the urgent steps and then the ordinary ones, each in the logbook's order. No ordinary action starts until every urgent one that's due has ended. A step has the mark that it was deferred with, and no call changes it.
-- An action is told the aircraft's tail and new totals, its step's id, and the thresholds in force, which are the extended ones after an extension.
-- The call returns how each action ended. A failure's reason is kept on its step, no later call changes it, and `failed_steps` lists just the steps that have one and aren't signed off.
-- A step that has fired stays fired. Its action is gone, unless it repeats and is yet to be signed off.
-- While a step is signed off, it doesn't fire and no action runs for it. Its sign-off changes only by being withdrawn. Signing off changes nothing else about it, no other step that was there, and none of the totals.
-- A sign-off is refused with the first of the six reasons that applies, and is otherwise accepted.
-- A sign-off defers a next step just when its step repeats and it isn't final. That step's original thresholds are exactly its intervals after the work, and it has the same margin, mark and intervals, no extension, and the lowest unused number from 2 up. It fires in that call just when it's already due.
-- A withdrawal takes away its step's sign-off and the next step, if one was deferred. It fires its step just when that hadn't fired and is due. It changes nothing else about the step, no other step, none of the totals and not the steps' order.
-- A step that a withdrawal takes out is of the same inspection, has that sign-off's totals as its `origin`, and hadn't fired, been extended or been signed off.
-- A withdrawal is refused with the first of the seven reasons that applies, and is otherwise accepted.
-- From a new tracker on, a repeating inspection has exactly one step that isn't signed off, until a final sign-off leaves it none. That holds across restarts, if the logbook wasn't edited.
-- A step is extended at most once, by exactly the grace that was granted. No threshold is ever earlier than the original, or later than the original plus the margin.
-- An extension is accepted exactly when the step is waiting and unextended, and the grace is within the margin, moves a threshold and stays in range.
-- A call that's refused leaves the logbook as it was. The reason that `defer` or `extend` gives is true, and extending is refused as signed off just when the step is.
-- No action runs until its call has checked that the task has time. `OutOfTime` is the answer just when that check fails, a step would have fired and no other refusal applies.
-- `open_work_order` and `ground_tail` each ask their port once if they find that they have time, and otherwise not at all. They pass it the crossing and the text that they were given, and succeed just when it says yes in time. They say "never sent" just when they didn't ask, unless your provider gives those same words as its reason to refuse.
-- Every logbook reads back unchanged from its JSON, and a tracker is restored with just the logbook that it was given.
+- Only `advance_to` moves the calendar by more than 180 days. A flight that's dated further ahead is refused, and no other flight gets `TooFarAhead`. That refusal has the right two dates.
+- `Thresholds.after` sets one threshold for each interval that it's given, exactly that long after the first action. It's refused only if one would be out of range.
 
-**Where the proofs stop.** They're about one tracker, and about calls that return and aren't canceled partway. They don't see what your own actions and providers do, or whether you saved the latest logbook. Those that involve an action are proved for the actions that this package and its demo pass. The calendar's arithmetic is that of Stet's `time`. If an action panics or never ends, the ones after it don't run.
+**Firing**
+- A step that isn't signed off fires in the call that first reaches any of its thresholds, and not before.
+- Every waiting step has an action, and exactly one action runs when it fires. That it's the action you gave for that step is only tested.
+- A step that has fired stays fired, and no action runs for it again.
+- A call runs the urgent steps' actions to their end before it starts an ordinary one. Each group goes in the logbook's order, and the firings are returned in the order that they ran.
+- A step stays urgent or ordinary, as it was deferred.
+- An action is told the aircraft's tail and new totals, and its step's id and thresholds, with any extension.
+- A call returns how each action ended. A failure's reason stays on its step, unchanged. `failed_steps` lists exactly the steps that failed and aren't signed off.
+
+**Extensions**
+- A step is extended at most once, by exactly the grace that was granted. No threshold is ever earlier than the original, or later than the original plus the margin.
+- An extension is accepted exactly when the step is waiting and hasn't had one, and the grace is within the margin, moves a threshold and leaves them all in range.
+
+**Sign-offs and repeats**
+- While a step is signed off, it doesn't fire and no action runs for it. Its sign-off changes only by being withdrawn.
+- Signing off changes nothing else about the step, no other existing step, and none of the totals.
+- A sign-off defers a next step if its step repeats and it isn't final, and otherwise doesn't.
+- The next step is due exactly its intervals after the work, and fires at once if the aircraft is already there. It has the same margin, urgent mark and intervals, no extension, and an id that wasn't in use, with the lowest free number from 2 up.
+- A repeating inspection always has exactly one step that isn't signed off, or none while a final sign-off stands. That holds across restarts, if the logbook wasn't edited.
+
+**Withdrawals**
+- A withdrawal removes the sign-off, and its next step if it has one. Nothing else changes, not even the steps' order, except that the step fires if it's due and hasn't fired before.
+- The step that's removed is of the same inspection, counts from that sign-off's totals, and hadn't fired, been extended or been signed off.
+- Finding the next step is only tested. The proofs don't rule out missing it, and so refusing a good withdrawal, or mixing up the next steps of sign-offs that were made at the same totals.
+
+**Refusals**
+- A call that's refused leaves the logbook as it was.
+- A sign-off or a withdrawal is refused with the first reason in its list above that applies, and is otherwise accepted.
+- The reason that `defer` or `extend` gives is true. Extending a step that's signed off always gives `:signed_off`.
+- No action runs until its call has checked that your task has time. If it has none, a call that would fire a step fails with `OutOfTime`, unless another refusal applies. No other call does.
+
+**Work orders and groundings**
+- `open_work_order` and `ground_tail` each ask their port once, with the crossing and your text. If they find that they have no time, they don't ask.
+- They succeed exactly when the port says yes in time.
+- They say "never sent" exactly when they didn't ask, unless your provider refuses with those same words.
+
+**Saving**
+- Every logbook reads back unchanged from its JSON, and a restored tracker has exactly the logbook that it was given.
+
+**Where the proofs stop.** They're about one tracker, and about calls that return and aren't canceled partway. If an action panics or never ends, the ones after it don't run. The proofs don't see what your own actions and providers do, or whether you saved the latest logbook. The rules about actions are proved for the actions that this package and its demo use. Dates are worked out by Stet's `time`, which the proofs rely on.
 
 ## What's only tested
-- The one line that calls an action. The proofs count and read the calls of `call_action`, which holds it.
-- That the action which runs is the one that was stored with its step, or handed on from the step before, or that `restore` or a withdrawal was given for it. Also which ids `restore` asks for, and that it accepts every logbook.
+- That the right action runs: the one that was given to `defer`, `restore` or a withdrawal, or handed on from the step before, and never one from a call that was refused. The one line that starts an action is only tested too.
+- Which ids `restore` asks for, and that it accepts every logbook.
 - How a repeat's id is spelled from the first step's id and its number.
-- That a withdrawal finds the very step that its sign-off deferred, so that `:next_step_missing` takes an edited logbook. The proofs take the next step to be the first repeat with that `origin` whose id comes after its own, by length and then by text.
+- That a withdrawal finds the very step that its sign-off deferred, so that only an edited logbook gives `:next_step_missing`.
 - That the logbook keeps its steps, and lists the failed ones, in the order that they were deferred.
 - The ports' 30 seconds, that the checks for time notice a cancel or a deadline, so that a request with no time to leave isn't called doubtful, and that a grounding is still sent for 5 seconds after the deadline passes during a call. All are on simulated time. Lost and late calls are simulated too.
 - That an importer can't copy a tracker, use it from two tasks or change its logbook. The compiler refuses each, and test/misuse.sh checks that it still does. Nothing stops one from restoring a second tracker from the same logbook, and both would then run its actions.
