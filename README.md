@@ -112,7 +112,7 @@ After 4 or 5, the sign-off stands for good. If it left the inspection due at the
 **Firing**
 - A step that isn't signed off fires in the call that first reaches any of its thresholds, and not before.
 - Every waiting step has an action, and exactly one action runs when it fires. That it's the action you gave for that step is only tested.
-- A step that has fired stays fired, and no action runs for it again.
+- A step that has fired stays fired. No later flight, day, sign-off or withdrawal runs an action for it.
 - A call runs the urgent steps' actions to their end before it starts an ordinary one. Each group goes in the logbook's order, and the firings are returned in the order that they ran.
 - A step stays urgent or ordinary, as it was deferred.
 - An action is told the aircraft's tail and new totals, and its step's id and thresholds, with any extension.
@@ -130,7 +130,7 @@ After 4 or 5, the sign-off stands for good. If it left the inspection due at the
 - A repeating inspection always has exactly one step that isn't signed off, or none while a final sign-off stands. That holds across restarts, if the logbook wasn't edited.
 
 **Withdrawals**
-- A withdrawal removes the sign-off, and its next step if it has one. Nothing else changes, not even the steps' order, except that the step fires if it's due and hasn't fired before.
+- A withdrawal removes the sign-off, and its next step if it has one. Nothing else in the logbook changes, not even the steps' order, except that the step fires if it's due and hasn't fired before.
 - The step that's removed is of the same inspection, counts from that sign-off's totals, and hadn't fired, been extended or been signed off.
 - Finding the next step is only tested. The proofs don't rule out missing it, and so refusing a good withdrawal, or mixing up the next steps of sign-offs that were made at the same totals.
 
