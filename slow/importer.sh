@@ -1,7 +1,8 @@
 #!/bin/sh
-# The demo is inside this package, where no grant is asked for. This runs it as a program of its
-# own, which adds the package and grants it just what README.md says.
-# Run it from the package's top. With a cold cache, `stet add` takes about a minute.
+# The demo is inside this package, where no grant is asked for and a release can use every claim.
+# This releases it and every_call.stet as programs of their own, which add the package and grant it
+# just what README.md says.
+# Run it from the package's top. With a cold cache, `stet add` takes about two minutes.
 set -eu
 
 package=$PWD
@@ -12,5 +13,19 @@ stet new "$folder/importer" tool empty
 cd "$folder/importer"
 stet add "$package" fleet/deferred
 echo '  may use tasks' >> package.stet
-sed 's|^import deferred|import fleet/deferred|' "$package/demo/main.stet" > src/main.stet
-stet run src/main.stet | grep 'grounded: The spar fitting must be replaced'
+
+# Takes a program's file, and what it should print once it's released.
+release() {
+  sed 's|^import deferred|import fleet/deferred|' "$package/$1" > src/main.stet
+  stet accept
+  stet release
+  out/importer > "$folder/printed"
+  echo "$2" | diff - "$folder/printed"
+}
+
+demo=$(cd "$package" && stet run demo/main.stet)
+release demo/main.stet "$demo"
+release slow/every_call.stet 'refused W
+paged P
+grounded G
+failed W'
