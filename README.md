@@ -158,7 +158,8 @@ After 4 or 5, the sign-off stands for good. If it left the inspection due at the
 - That the logbook keeps its steps, and lists the failed ones, in the order that they were deferred.
 - The ports' 30 seconds, that the checks for time notice a cancel or a deadline, so that a request with no time to leave isn't called doubtful, and that a grounding is still sent for 5 seconds after the deadline passes during a call. All are on simulated time. Lost and late calls are simulated too.
 - That an importer can't copy a tracker, use it from two tasks or change its logbook. The compiler refuses each, and test/misuse.sh checks that it still does. Nothing stops one from restoring a second tracker from the same logbook, and both would then run its actions.
-- The names and layout of the JSON, that older logbooks open, the fakes, and that a program needs only the one grant (slow/importer.sh, which the gate leaves out).
+- The names and layout of the JSON, that older logbooks open, and the fakes.
+- That a program can be released with only the one grant. slow/importer.sh releases the demo and a program that makes every call. The gate leaves that out, and runs test/releasable.sh, which looks for the kind of guard that an importer's release would reject.
 - Size: test/lifetime.stet flies 100,000 flights past 2,000 steps in about a second. Each flight looks at every step. test/daily_check.stet signs off a daily check for ten years in under a second. Each sign-off looks at every earlier repeat's id. test/many_withdrawals.stet withdraws as many sign-offs in under a second. Each withdrawal that takes a step out looks at every step.
 
 The tracker is also compared with a model, on generated calls and restarts, on each way to extend a step and then reach it, on each mix of marks among four steps, on a repeat that's signed off many times, and on each short history of a repeat before a withdrawal. That covers which actions run, their order, what they're told, and every step's record.

@@ -167,7 +167,7 @@ pub fn Tracker.defer(
   if is_out_of_time() and due.is_crossed_by(@logbook.totals) { fail OutOfTime {} }
 
   has_fired = @logbook.defer(id, due, margin, is_urgent, repeat)
-  if @logbook.steps[id].needs_action() { @follow_ups[id] = follow_up }
+  if @logbook.step(id).needs_action() { @follow_ups[id] = follow_up }
   if has_fired { run_action(id, follow_up, edit @logbook) } else { none }
 }
 
@@ -262,7 +262,7 @@ pub fn Tracker.sign_off(edit self, id: Str, done_at: Totals, is_final: Bool = fa
   next_id = try deferred_id
   follow_up = kept else panic("a repeating step keeps its action until it's signed off")
   @follow_ups[next_id] = follow_up
-  if not @logbook.steps[next_id].has_fired() { return NextStep { id: next_id, outcome: none } }
+  if not @logbook.step(next_id).has_fired() { return NextStep { id: next_id, outcome: none } }
   NextStep { id: next_id, outcome: run_action(next_id, follow_up, edit @logbook).outcome }
 }
 
@@ -335,14 +335,14 @@ pub fn Tracker.withdraw_sign_off(edit self, id: Str, take follow_up: FollowUp) -
   }
 
   next_id = @logbook.check_withdrawal(id)
-  step = @logbook.steps[id]
+  step = @logbook.step(id)
   if is_out_of_time() and not step.has_fired() and step.thresholds.is_crossed_by(@logbook.totals) {
     fail OutOfTime {}
   }
 
   has_fired = @logbook.withdraw_sign_off(id)
   if next_id is some(removed) { @follow_ups.swap_remove(removed) }
-  if @logbook.steps[id].needs_action() { @follow_ups[id] = follow_up }
+  if @logbook.step(id).needs_action() { @follow_ups[id] = follow_up }
   if has_fired { run_action(id, follow_up, edit @logbook) } else { none }
 }
 
@@ -484,7 +484,7 @@ fn Tracker.move_to(edit self, totals: Totals) -> List<Firing> fails OutOfTime {
 
     // Noting a failure is the only change, and saying so spares the prover a long search.
     prove @logbook.steps[id].follows((old @logbook.steps)[id], totals)
-    if @logbook.steps[id].needs_action() { @follow_ups[id] = follow_up }
+    if @logbook.step(id).needs_action() { @follow_ups[id] = follow_up }
   }
 
   prove every other: Text { fired.has(other) == (old @logbook).would_fire(other, totals) }
@@ -573,7 +573,7 @@ fn run_action(id: Str, follow_up: FollowUp, edit logbook: Logbook) -> Firing {
   claim every call_action(_, _) returned _ { result.outcome == :done }
   claim every call_action(_, _) failed problem { result.outcome == :failed(problem.reason) }
 
-  thresholds = logbook.steps[id].thresholds
+  thresholds = logbook.step(id).thresholds
   crossing = Crossing { tail: logbook.tail, step: id, thresholds, totals: logbook.totals }
   call_action(crossing, follow_up) catch e {
     logbook.note_failure(id, e.reason)

@@ -66,6 +66,14 @@ internal fn Logbook.new(tail: Str, totals: Totals) -> Logbook {
   Logbook { tail, totals, steps: Map() }
 }
 
+// Code that runs actions looks its steps up here. An importer's release checks that code again
+// without the claims, and would reject an index whose proof needs them.
+internal fn Logbook.step(self, id: Str) -> read Step {
+  proved require @steps.has(id)
+
+  @steps[id]
+}
+
 // Fails with the first reason that there is to refuse this step.
 internal fn Logbook.check_defer(self, id: Str, due: Thresholds, repeat: Intervals?)
     fails DeferRefusal {
@@ -266,7 +274,7 @@ internal fn Logbook.would_fire_any(self, totals: Totals) -> Bool {
 }
 
 internal fn Logbook.note_failure(edit self, id: Str, reason: Str) {
-  require @steps.get(id) is some(step) and step.has_fired() and step.failure is none
+  proved require @steps.get(id) is some(step) and step.has_fired() and step.failure is none
   claim @steps[id].failure == reason
   claim @changed_only(id, old self)
 

@@ -19,7 +19,7 @@ release() {
   sed 's|^import deferred|import fleet/deferred|' "$package/$1" > src/main.stet
   stet accept
   stet release
-  out/importer > "$folder/printed"
+  out/main > "$folder/printed"
   echo "$2" | diff - "$folder/printed"
 }
 
