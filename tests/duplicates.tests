@@ -1,6 +1,8 @@
 // Crashes before a save, with a provider that ignores duplicates as README.md says.
 
-import deferred { Crossing, FollowUp, Grace, Grounding, Intervals, Logbook, Thresholds, Tracker }
+import deferred {
+  Crossing, Flight, FollowUp, Grace, Grounding, Intervals, Logbook, Thresholds, Totals, Tracker,
+}
 import json
 import runs
 import ../helpers { totals_at }
@@ -65,4 +67,56 @@ test "a step that fires again after a crash is ignored, though the totals differ
     expect Grounding.ground.calls.size == 2
     expect acted_on() == [("A", Thresholds { hours: 1600 })]
   })
+}
+
+test "a step that's extended after a crash is sent again" {
+  runs.keeping(() => {
+    var tracker = new_tracker()
+    saved = json.encode(tracker.logbook)
+    expect fly_to(edit tracker, totals_at(1600, 750, "2027-04-20")) == ["A"]
+
+    tracker = restore(saved)
+    tracker.extend("A", Grace { hours: 25 })
+    expect fly_to(edit tracker, totals_at(1625, 760, "2027-04-25")) == ["A"]
+    expect acted_on() == [("A", Thresholds { hours: 1600 }), ("A", Thresholds { hours: 1625 })]
+  })
+}
+
+type Call = fly | extend | sign_off | mistype_sign_off | withdraw | defer_by_cycles | defer_by_day
+
+// Any call may be refused. Those that need a step take the newest, or withdraw the one before it.
+fn make(edit tracker: Tracker, call: Call) {
+  ids = tracker.logbook.steps.keys()
+  (newest, now) = (ids[ids.size - 1], tracker.logbook.totals)
+  match call {
+    :fly => _ = tracker.add_flight(Flight { hours: 350, cycles: 100, day: now.day })
+    :extend => tracker.extend(newest, Grace { hours: 25 })
+    :sign_off => _ = tracker.sign_off(newest, now)
+    :mistype_sign_off => _ = tracker.sign_off(newest, Totals { ..now, hours: 151 })
+    :withdraw => _ = tracker.withdraw_sign_off(ids[max(ids.size - 2, 0)], ground())
+    :defer_by_cycles => _ = tracker.defer("B", Thresholds { cycles: now.cycles }, ground())
+    :defer_by_day => _ = tracker.defer("B", Thresholds { day: now.day }, ground())
+  }
+}
+
+test "whichever saves are lost, each step that has fired was acted on once, for its thresholds" (
+  calls: List<(Call, Bool)>,
+) {
+  for tail in ["N101", "N102"] {
+    runs.keeping(() => {
+      var tracker = new_tracker(tail)
+      for (call, is_saved) in calls {
+        saved = json.encode(tracker.logbook)
+        make(edit tracker, call) catch _ {}
+        for id, step in tracker.logbook.steps {
+          if not step.has_fired() { continue }
+          expect Grounding.acted_on.count(crossing => {
+            (crossing.tail, crossing.step, crossing.thresholds) == (tail, id, step.thresholds)
+          }) == 1
+        }
+
+        if not is_saved { tracker = restore(saved) }
+      }
+    })
+  }
 }
