@@ -23,6 +23,7 @@
 16. No sign-off is ahead of the tracker's totals, or behind the sign-off that deferred its step.
 17. A withdrawal changes none of the tracker's totals, and no step of another inspection.
 18. A program that imports the package can be released with `may use tasks` alone, whichever calls and actions it uses.
+19. A provider that ignores duplicates as README.md says never ignores a crossing with other thresholds.
 
 ## Other rules
 - Reaching a threshold is crossing it: a step that's due at 600 hours fires at 600.0, and one that's due on a date fires on that date.

@@ -98,7 +98,9 @@ After 4 or 5, the sign-off stands for good. If it left the inspection due at the
 
 **Deadlines.** If your task is already canceled or past its deadline, a call that would fire a step fails with `OutOfTime` and changes nothing. Make that call again later, with the same flight, step, day, sign-off or withdrawal. If the time runs out during a call, its steps still count as fired. Those whose requests never left fail with "the work order was never sent" or "the grounding was never sent", so there's nothing to look for in the other system. A request that may have left fails with "no clear answer, so …".
 
-**Saving.** Save the logbook after each call, and read it with `json.decode_saved<Logbook>`, since `json.decode` would silently drop a threshold whose name is misspelled. Keep one tracker for an aircraft at a time. A tracker that's restored from an older logbook, as after a crash between an action and the save, runs that action again. So have your providers ignore a repeat of a crossing's `tail` and `step`. A logbook from before sign-offs and repeats opens with none, and the sign-offs in one from before withdrawals can be withdrawn.
+**Saving.** Save the logbook after each call, and read it with `json.decode_saved<Logbook>`, since `json.decode` would silently drop a threshold whose name is misspelled. Keep one tracker for an aircraft at a time. A logbook from before sign-offs and repeats opens with none, and the sign-offs in one from before withdrawals can be withdrawn.
+
+**Duplicates.** A tracker that's restored from an older logbook, as after a crash between an action and the save, runs that action again. So have your providers ignore duplicates. A crossing is a duplicate only if its `tail`, `step` and `thresholds` are all the same as an earlier one's. Its `totals` may differ. The tail and step aren't enough, since after such a crash "A #2" may be deferred again with other thresholds, and has to be acted on. The limit is that a step that's extended after such a crash has other thresholds too, so it's sent again.
 
 **Fakes.** A test that says `with deferred` gets a fake of each port. It can read `WorkOrders.opened` and `Grounding.grounded`, and set either's `refusal` to make it refuse.
 
@@ -157,6 +159,7 @@ After 4 or 5, the sign-off stands for good. If it left the inspection due at the
 - That a withdrawal finds the very step that its sign-off deferred, so that only an edited logbook gives `:next_step_missing`.
 - That the logbook keeps its steps, and lists the failed ones, in the order that they were deferred.
 - The ports' 30 seconds, that the checks for time notice a cancel or a deadline, so that a request with no time to leave isn't called doubtful, and that a grounding is still sent for 5 seconds after the deadline passes during a call. All are on simulated time. Lost and late calls are simulated too.
+- That a provider which ignores duplicates as above acts once on each step for each of its sets of thresholds, whichever saves are lost.
 - That an importer can't copy a tracker, use it from two tasks or change its logbook. The compiler refuses each, and test/misuse.sh checks that it still does. Nothing stops one from restoring a second tracker from the same logbook, and both would then run its actions.
 - The names and layout of the JSON, that older logbooks open, and the fakes.
 - That a program can be released with only the one grant. slow/importer.sh releases the demo and a program that makes every call. The gate leaves that out, and runs test/releasable.sh, which looks for the kind of guard that an importer's release would reject.

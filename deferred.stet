@@ -37,8 +37,10 @@ pub type TooFarAhead = totals.TooFarAhead
 // work by failing.
 pub type FollowUp = later fn(Crossing) fails ActionFailed
 
-// What an action is told. An aircraft has one step with each id, so `tail` and `step` together can
-// serve another system as an idempotency key.
+// What an action is told. A crossing is a duplicate only if its `tail`, `step` and `thresholds` are
+// all the same, so another system's idempotency key needs all three: after a crash that lost a
+// save, an id may come back with other thresholds. A step that's extended after such a crash is
+// therefore sent again.
 pub data Crossing { tail: Text, step: Text, thresholds: Thresholds, totals: Totals }
 
 pub data ActionFailed { reason: Text }

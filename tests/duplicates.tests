@@ -9,7 +9,9 @@ import ../helpers { totals_at }
 import ./tracker_helpers { fly_to }
 
 fn is_duplicate(crossing: Crossing, earlier: Crossing) -> Bool {
-  crossing.tail == earlier.tail and crossing.step == earlier.step
+  crossing.tail == earlier.tail
+    and crossing.step == earlier.step
+    and crossing.thresholds == earlier.thresholds
 }
 
 shared type CarefulGrounding { acted_on: List<Crossing> = [] }

@@ -363,7 +363,7 @@ fn compare(tail: Str, start: [Small; 3], calls: [Call]) -> Model {
       expect Actions.ran.calls.map(each => each.args.crossing) == model.told
       expect_same_state(tracker.logbook, model)
 
-      // Providers ignore a step's id the second time, so even one that was freed fires only once.
+      // While no save is lost, even an id that was freed fires only once.
       expect Set.of(reported).size == reported.size
     }
 
