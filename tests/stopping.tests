@@ -1,0 +1,69 @@
+// Sends a program the stop signal, on simulated time.
+
+import deferred { Crossing, Flight, Grounding, Logbook, Thresholds, Tracker, WorkOrders }
+import io
+import json
+import runs
+import sim
+import sockets
+import system { FakeDisk }
+import tasks
+import ../helpers { date, totals_at }
+
+// A system that answers at once, except about a step whose id begins with "H".
+type FlakySystem {}
+
+fn answers(crossing: Crossing) -> Bool {
+  not crossing.step.starts_with("H") or tasks.sleep(forever) is :woke
+}
+
+FlakySystem is Grounding {
+  fn ground(self, crossing: Crossing, _why: Str) -> Grounding.ground {
+    if answers(crossing) { :grounded } else { :canceled }
+  }
+}
+
+FlakySystem is WorkOrders {
+  fn open(self, crossing: Crossing, _task: Str) -> WorkOrders.open {
+    if answers(crossing) { :opened } else { :canceled }
+  }
+}
+
+with Grounding = FlakySystem {}, WorkOrders = FlakySystem {}, Signals = sockets.FakeSignals.new()
+with Fs, Disk, FileInfo, FileControl = FakeDisk.new()
+
+const start = totals_at(1000, 500, "2027-01-07")
+const flight = Flight { hours: 1, cycles: 1, day: date("2027-01-08") }
+const due = Thresholds { cycles: 501 }
+
+fn save(logbook: Logbook, file: Path) { as_cleanup(() => io.save(file, json.encode(logbook))) }
+
+fn until_stopped<E>(work: fn() fails E) fails E {
+  _ = sockets.until_signal([:term, :int], 20s, work)
+}
+
+fn saved() -> Logbook { json.decode_saved<Logbook>(io.read_text("logbook.json")) }
+
+test "the logbook is saved after a stop, though a grounding hangs for its 5 more seconds" {
+  sim.set_max_delay(0ms)
+  runs.keeping(() => {
+    var tracker = Tracker.new("N101", start)
+    for id in ["G", "H"] {
+      _ = tracker.defer(id, due, deferred.ground_tail("Time-expired"), is_urgent: true)
+    }
+
+    began = Clock.monotonic()
+    Signals.after(1s, :term)
+    until_stopped(() => {
+      _ = tracker.add_flight(flight)
+      expect Clock.monotonic() - began == 6s
+      save(tracker.logbook, "logbook.json")
+    })
+  })
+
+  logbook = saved()
+  expect logbook.totals == totals_at(1001, 501, "2027-01-08")
+  expect logbook.steps["G"].has_fired() and logbook.steps["H"].has_fired()
+  expect logbook.failed_steps() == ["H"]
+  expect logbook.steps["H"].failure == "no clear answer, so the tail may or may not be grounded"
+}
