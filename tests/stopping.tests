@@ -67,3 +67,37 @@ test "the logbook is saved after a stop, though a grounding hangs for its 5 more
   expect logbook.failed_steps() == ["H"]
   expect logbook.steps["H"].failure == "no clear answer, so the tail may or may not be grounded"
 }
+
+data Planned { is_grounding: Bool, is_urgent: Bool, hangs: Bool }
+
+// Up to more than a port's 30 seconds, so a stop may come during any of several requests.
+type Seconds = Int where 0 <= it <= 70
+
+test "whenever a stop comes and whatever hangs, the call ends within 5 seconds and is saved" (
+  stop_after: Seconds,
+  steps: List<Planned>,
+) {
+  sim.set_max_delay(0ms)
+  runs.keeping(() => {
+    var tracker = Tracker.new("N101", start)
+    for at, Planned { is_grounding, is_urgent, hangs } in steps {
+      action = if is_grounding {
+        deferred.ground_tail("Why")
+      } else {
+        deferred.open_work_order("Do")
+      }
+
+      _ = tracker.defer(if hangs { "H{at}" } else { "{at}" }, due, action, is_urgent: is_urgent)
+    }
+
+    (began, stop) = (Clock.monotonic(), 1s * stop_after + 500ms)
+    Signals.after(stop, :term)
+    until_stopped(() => {
+      expect tracker.add_flight(flight).size == steps.size
+      expect Clock.monotonic() - began <= stop + 5s
+      save(tracker.logbook, "logbook.json")
+    })
+
+    expect json.encode(saved()) == json.encode(tracker.logbook)
+  })
+}
