@@ -98,7 +98,28 @@ After 4 or 5, the sign-off stands for good. If it left the inspection due at the
 
 **Deadlines.** If your task is already canceled or past its deadline, a call that would fire a step fails with `OutOfTime` and changes nothing. Make that call again later, with the same flight, step, day, sign-off or withdrawal. If the time runs out during a call, its steps still count as fired. Those whose requests never left fail with "the work order was never sent" or "the grounding was never sent", so there's nothing to look for in the other system. A request that may have left fails with "no clear answer, so …".
 
-**Saving.** Save the logbook after each call, and read it with `json.decode_saved<Logbook>`, since `json.decode` would silently drop a threshold whose name is misspelled. Keep one tracker for an aircraft at a time. A logbook from before sign-offs and repeats opens with none, and the sign-offs in one from before withdrawals can be withdrawn.
+**Saving.** Save the logbook after each call, as Stopping shows below, and read it with `json.decode_saved<Logbook>`, since `json.decode` would silently drop a threshold whose name is misspelled. Keep one tracker for an aircraft at a time. A logbook from before sign-offs and repeats opens with none, and the sign-offs in one from before withdrawals can be withdrawn.
+
+**Stopping.** Once your task has been told to stop, a plain save fails. So may one in `as_cleanup`, since a task's cleanups share 5 seconds, and a grounding that hangs uses them all. So give every save its own time, with `tasks.uncanceled`:
+
+```stet
+import io
+import json
+import sockets
+import tasks
+
+fn save(logbook: Logbook, file: Path) {
+  tasks.uncanceled(10s, () => io.save(file, json.encode(logbook)))
+}
+
+fn until_stopped<E>(work: fn() fails E) fails E {
+  _ = sockets.until_signal([:term, :int], 20s, work)
+}
+```
+
+Run your work inside `until_stopped`, from `main`, and call `save(tracker.logbook, file)` after each call. Keep `save` in your own program, since in a package `uncanceled` gets only the same 5 seconds.
+
+**A program needs 15 seconds to stop:** 5 for the groundings, and then the 10 that this gives the save. Allow more than that, as the 20 here does, both in `until_signal` and in whatever stops the program, or it may be killed before it has saved. Add the time of any further saves, and of any action or provider of yours that carries on after a stop.
 
 **Duplicates.** A tracker that's restored from an older logbook, as after a crash between an action and the save, runs that action again. So have your providers ignore duplicates. A crossing is a duplicate only if its `tail`, `step` and `thresholds` are all the same as an earlier one's. Its `totals` may differ. The tail and step aren't enough, since after such a crash "A #2" may be deferred again with other thresholds, and has to be acted on. The limit is that a step that's extended after such a crash has other thresholds too, so it's sent again.
 
@@ -159,6 +180,7 @@ After 4 or 5, the sign-off stands for good. If it left the inspection due at the
 - That a withdrawal finds the very step that its sign-off deferred, so that only an edited logbook gives `:next_step_missing`.
 - That the logbook keeps its steps, and lists the failed ones, in the order that they were deferred.
 - The ports' 30 seconds, that the checks for time notice a cancel or a deadline, so that a request with no time to leave isn't called doubtful, and that a grounding is still sent for 5 seconds after the deadline passes during a call. All are on simulated time. Lost and late calls are simulated too.
+- That a call ends within 5 seconds of a stop, and can then be saved as Stopping shows. test/stopping.sh builds that very code, and sends it a real signal.
 - That a provider which ignores duplicates as above acts once on each step for each of its sets of thresholds, whichever saves are lost.
 - That an importer can't copy a tracker, use it from two tasks or change its logbook. The compiler refuses each, and test/misuse.sh checks that it still does. Nothing stops one from restoring a second tracker from the same logbook, and both would then run its actions.
 - The names and layout of the JSON, that older logbooks open, and the fakes.

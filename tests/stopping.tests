@@ -36,7 +36,10 @@ const start = totals_at(1000, 500, "2027-01-07")
 const flight = Flight { hours: 1, cycles: 1, day: date("2027-01-08") }
 const due = Thresholds { cycles: 501 }
 
-fn save(logbook: Logbook, file: Path) { as_cleanup(() => io.save(file, json.encode(logbook))) }
+// These two are as README.md shows them.
+fn save(logbook: Logbook, file: Path) {
+  tasks.uncanceled(10s, () => io.save(file, json.encode(logbook)))
+}
 
 fn until_stopped<E>(work: fn() fails E) fails E {
   _ = sockets.until_signal([:term, :int], 20s, work)
