@@ -1,6 +1,8 @@
 // Sends a program the stop signal, on simulated time.
 
-import deferred { Crossing, Flight, Grounding, Logbook, Thresholds, Tracker, WorkOrders }
+import deferred {
+  Crossing, Flight, FollowUp, Grounding, Logbook, OutOfTime, Thresholds, Tracker, WorkOrders,
+}
 import io
 import json
 import runs
@@ -102,5 +104,43 @@ test "whenever a stop comes and whatever hangs, the call ends within 5 seconds a
     })
 
     expect json.encode(saved()) == json.encode(tracker.logbook)
+  })
+}
+
+// Takes this long and never waits, so the task doesn't hear of a signal that comes meanwhile.
+fn compute(time: Duration) { sim.block_core(time) }
+
+fn follow_up(id: Str) -> FollowUp {
+  if id == "G" { deferred.ground_tail("Time-expired") } else { deferred.open_work_order("Inspect") }
+}
+
+fn sent() -> List<Text> {
+  Grounding.ground.calls.map(call => call.args.crossing.step)
+    + WorkOrders.open.calls.map(call => call.args.crossing.step)
+}
+
+test "a stop during a long computation uses up no step in the flight that follows" {
+  sim.set_max_delay(0ms)
+  runs.keeping(() => {
+    var tracker = Tracker.new("N101", start)
+    for id in ["G", "V", "W"] {
+      _ = tracker.defer(id, due, follow_up(id), is_urgent: id == "G")
+    }
+
+    before = json.encode(tracker.logbook)
+
+    Signals.after(500ms, :term)
+    until_stopped(() => {
+      compute(2s)
+      expect tracker.add_flight(flight) fails OutOfTime {}
+      expect sent().is_empty() and json.encode(tracker.logbook) == before
+      expect tracker.add_flight(Flight { ..flight, cycles: 0 }).is_empty()
+      save(tracker.logbook, "logbook.json")
+    })
+
+    tracker = Tracker.restore(saved(), follow_up)
+    expect tracker.logbook.totals == totals_at(1001, 500, "2027-01-08")
+    expect tracker.add_flight(flight).map(firing => firing.outcome) == [:done, :done, :done]
+    expect sent() == ["G", "V", "W"]
   })
 }
