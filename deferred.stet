@@ -78,6 +78,10 @@ pub unique type Tracker { pub readonly logbook: Logbook, follow_ups: Map<Text, F
   claim every pub method {
     before run_action(_, _, _) { is_out_of_time returned false }
   }
+  // That check waits, so a call that's accepted and fires nothing doesn't make it.
+  claim every method {
+    if succeeds and run_action.calls.size == 0 { is_out_of_time never called }
+  }
   // Work that's been done never grounds the tail or opens a work order.
   claim every pub method except [withdraw_sign_off] {
     before call_action(crossing, _) { not (old @logbook).is_signed_off(crossing.step) }
@@ -166,7 +170,7 @@ pub fn Tracker.defer(
   }
 
   @logbook.check_defer(id, due, repeat)
-  if is_out_of_time() and due.is_crossed_by(@logbook.totals) { fail OutOfTime {} }
+  if due.is_crossed_by(@logbook.totals) and is_out_of_time() { fail OutOfTime {} }
 
   has_fired = @logbook.defer(id, due, margin, is_urgent, repeat)
   if @logbook.step(id).needs_action() { @follow_ups[id] = follow_up }
@@ -255,7 +259,7 @@ pub fn Tracker.sign_off(edit self, id: Str, done_at: Totals, is_final: Bool = fa
 
   sign_off = SignOff { done_at, is_final }
   next = @logbook.check_sign_off(id, sign_off)
-  if is_out_of_time() and next is some(step) and step.thresholds.is_crossed_by(@logbook.totals) {
+  if next is some(step) and step.thresholds.is_crossed_by(@logbook.totals) and is_out_of_time() {
     fail OutOfTime {}
   }
 
@@ -338,7 +342,7 @@ pub fn Tracker.withdraw_sign_off(edit self, id: Str, take follow_up: FollowUp) -
 
   next_id = @logbook.check_withdrawal(id)
   step = @logbook.step(id)
-  if is_out_of_time() and not step.has_fired() and step.thresholds.is_crossed_by(@logbook.totals) {
+  if not step.has_fired() and step.thresholds.is_crossed_by(@logbook.totals) and is_out_of_time() {
     fail OutOfTime {}
   }
 
@@ -431,7 +435,12 @@ fn Tracker.move_to(edit self, totals: Totals) -> List<Firing> fails OutOfTime {
     is_in_order(result, (old @logbook).firing_order(@logbook.totals))
   }
 
-  if is_out_of_time() and @logbook.would_fire_any(totals) { fail OutOfTime {} }
+  if not @logbook.would_fire_any(totals) {
+    @logbook.move_without_firing(totals)
+    return []
+  }
+
+  if is_out_of_time() { fail OutOfTime {} }
 
   var firings = List<Firing>()
   fired = @logbook.move_to(totals)
@@ -592,7 +601,17 @@ claim never uses call_action except [run_action]
 
 // Whether this task has been canceled or is past its deadline, so that its requests aren't sent.
 // A claim can't name the calls of `tasks.is_canceled` either.
-fn is_out_of_time() -> Bool { tasks.is_canceled() }
+fn is_out_of_time() -> Bool {
+  // A signal only arrives at a wait, and `yield_now` seldom makes one. The first sleep lets the
+  // runtime see the signal, and the second lets the task that's waiting for it cancel this one.
+  for _ in 0..2 {
+    // A request that waits 1,000 times after it's been canceled is ended with a panic.
+    if tasks.is_canceled() { return true }
+    _ = tasks.sleep(0s)
+  }
+
+  tasks.is_canceled()
+}
 
 // Whether a request would leave now, which inside `as_cleanup` it would for 5 more seconds. An
 // action has to ask first, since a port answers `:canceled` whether or not its request had left.

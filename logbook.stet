@@ -267,10 +267,20 @@ internal fn Logbook.move_to(edit self, totals: Totals) -> List<Text> {
   urgent + ordinary
 }
 
+// Does the same for totals that are known to make no step due, and so needn't look at the steps.
+internal fn Logbook.move_without_firing(edit self, totals: Totals) {
+  proved require totals.is_at_least(@totals) and not @would_fire_any(totals)
+  claim @totals == totals
+  claim @follows(old self)
+
+  @totals = totals
+  proof flights_keep_repeats(old self, self)
+}
+
 internal fn Logbook.would_fire_any(self, totals: Totals) -> Bool {
   claim result == any id: Text { @would_fire(id, totals) }
 
-  @steps.any((_, step) => step.is_waiting() and step.thresholds.is_crossed_by(totals))
+  @steps.any((_, step) => step.would_fire(totals))
 }
 
 internal fn Logbook.note_failure(edit self, id: Str, reason: Str) {

@@ -153,13 +153,17 @@ internal fn Step.next(self, id: Str, sign_off: SignOff) -> Step? fails SignOffRe
   Step { ..Step.new(due, @margin, @is_urgent, @repeat), origin }
 }
 
+internal fn Step.would_fire(self, totals: Totals) -> Bool {
+  // Every flight asks this of every step, so the sign-off is only read when it matters.
+  not @has_fired() and @thresholds.is_crossed_by(totals) and not @is_signed_off()
+}
+
 // Marks the step as fired if it's due, and returns whether this call did so.
 internal fn Step.fire_if_due(edit self, totals: Totals) -> Bool {
   claim result == (old self).is_due_at(totals)
   claim @follows(old self, totals) and @failure == old @failure
 
-  // Every flight asks this of every step, so the sign-off is only read when it matters.
-  if @has_fired() or not @thresholds.is_crossed_by(totals) or @is_signed_off() { return false }
+  if not @would_fire(totals) { return false }
   @fired_at = totals
   true
 }
