@@ -1,7 +1,7 @@
 // Withdraws sign-offs that were made by mistake.
 
 import deferred {
-  Firing, FollowUp, Grace, Grounding, Intervals, Logbook, OutOfTime, Thresholds, Tracker,
+  Firing, FollowUp, Grace, Grounding, Hours, Intervals, Logbook, OutOfTime, Thresholds, Tracker,
   WorkOrders,
 }
 import json
@@ -259,5 +259,42 @@ test "a sign-off whose next step was edited out stands" {
     _ = tracker.sign_off("A #2", done_at)
     tracker = restore_with(tracker.logbook, ["A", "A #3"])
     expect tracker.withdraw_sign_off("A", inspect()) fails :next_step_missing
+  })
+}
+
+// The sign-off of "A" was mistyped, which left "A #2" due at 1750 hours. That was signed off at
+// 1700, and the aircraft has flown on to these hours.
+fn twice_signed_off(hours: Hours) -> Tracker {
+  var tracker = Tracker.new("N101", start)
+  (due, repeat) = (Thresholds { hours: 1600 }, Intervals { hours: 600 })
+  _ = tracker.defer("A", due, ground(), is_urgent: true, repeat: repeat)
+  _ = fly_to(edit tracker, totals_at(1510, 700, "2027-04-01"))
+  _ = tracker.sign_off("A", totals_at(1150, 700, "2027-04-01"))
+  _ = fly_to(edit tracker, totals_at(1700, 800, "2027-05-01"))
+  _ = tracker.sign_off("A #2", totals_at(1700, 800, "2027-05-01"))
+  _ = fly_to(edit tracker, totals_at(hours, 820, "2027-05-10"))
+  expect tracker.logbook.steps["A #2"].thresholds == Thresholds { hours: 1750 }
+  tracker
+}
+
+test "while the next step isn't due, its sign-off is withdrawn first, and that fires nothing" {
+  runs.keeping(() => {
+    var tracker = twice_signed_off(1749.9)
+    expect tracker.withdraw_sign_off("A", ground()) fails :next_step_signed_off
+    expect tracker.withdraw_sign_off("A #2", ground()) is none
+    expect Grounding.ground.calls.is_empty()
+    expect tracker.withdraw_sign_off("A", ground()) == Firing { step: "A", outcome: :done }
+    expect Grounding.grounded.map(each => each.step) == ["A"]
+  })
+}
+
+test "a sign-off stands once its next step has come due, though that's signed off" {
+  runs.keeping(() => {
+    var tracker = twice_signed_off(1750)
+    before = json.encode(tracker.logbook)
+    expect not (tracker.withdraw_sign_off("A", ground()) fails :next_step_signed_off)
+    expect json.encode(tracker.logbook) == before and Grounding.ground.calls.is_empty()
+    expect tracker.logbook.steps["A #3"].is_waiting()
+    expect tracker.logbook.steps["A #3"].thresholds == Thresholds { hours: 2300 }
   })
 }
