@@ -308,6 +308,13 @@ pub fn Tracker.withdraw_sign_off(edit self, id: Str, take follow_up: FollowUp) -
     }
   }
 
+  // A planner is never told to withdraw another sign-off first if doing so would fire its step.
+  claim if fails :next_step_signed_off {
+    every other, next in before.steps {
+      if before.is_next_step(other, id) { not next.is_overdue_at(before.totals) }
+    }
+  }
+
   claim if fails { identical(@logbook, before) }
   claim if succeeds { @logbook.is_withdrawn_from(before, id) }
   claim if succeeds { @logbook.steps.keys() == before.ids_without_next_step(id) }
