@@ -25,6 +25,7 @@
 18. A program that imports the package can be released with `may use tasks` alone, whichever calls and actions it uses.
 19. A provider that ignores duplicates as README.md says never ignores a crossing with other thresholds.
 20. After a stop, a logbook that's saved as README.md shows has all that the last call did.
+21. When a withdrawal is refused as "next step signed off", withdrawing that next step's sign-off straight away fires nothing.
 
 ## Other rules
 - Reaching a threshold is crossing it: a step that's due at 600 hours fires at 600.0, and one that's due on a date fires on that date.

@@ -89,10 +89,11 @@ A withdrawal that's refused changes nothing and runs no action. It fails with th
 3. `:next_step_missing`, if the step that the sign-off deferred was edited out of the logbook.
 4. `:next_step_fired`, since that step could then fire twice.
 5. `:next_step_extended`, since it could then be extended twice.
-6. `:next_step_signed_off`. Withdraw that sign-off first.
-7. `OutOfTime`, if the step would fire.
+6. `:next_step_came_due`, if that step is signed off and the aircraft has reached one of its thresholds. Withdrawing its sign-off would only fire it.
+7. `:next_step_signed_off`. Withdraw that sign-off first. Done straight away, that fires nothing.
+8. `OutOfTime`, if the step would fire.
 
-After 4 or 5, the sign-off stands for good. If it left the inspection due at the wrong time, sign the next step off as final, and defer the inspection under a new id.
+After 4, 5 or 6, the sign-off stands for good. If it left the inspection due at the wrong time, end it by signing off as final any step that it has left, and defer it under a new id.
 
 **Mistyped dates.** A flight that's dated more than 180 days after the tracker's day fails with `TooFarAhead`, which gives both dates. It changes nothing and runs no action. A smaller slip isn't caught and can't be undone, so check the dates that people type. For an aircraft that's back from storage, call `advance_to` before its first flight. If several refusals apply, `OutOfRange` comes first, then `TooFarAhead`, then `OutOfTime`.
 
@@ -157,6 +158,7 @@ Run your work inside `until_stopped`, from `main`, and call `save(tracker.logboo
 **Withdrawals**
 - A withdrawal removes the sign-off, and its next step if it has one. Nothing else in the logbook changes, not even the steps' order, except that the step fires if it's due and hasn't fired before.
 - The step that's removed is of the same inspection, counts from that sign-off's totals, and hadn't fired, been extended or been signed off.
+- When a withdrawal is refused with `:next_step_signed_off`, the aircraft hasn't reached any threshold of that next step, so withdrawing its sign-off straight away fires nothing.
 - Finding the next step is only tested. The proofs don't rule out missing it, and so refusing a good withdrawal, or mixing up the next steps of sign-offs that were made at the same totals.
 
 **Refusals**
@@ -191,7 +193,7 @@ Run your work inside `until_stopped`, from `main`, and call `save(tracker.logboo
 - That a program can be released with only the one grant. slow/importer.sh releases the demo and a program that makes every call. The gate leaves that out, and runs test/releasable.sh, which looks for the kind of guard that an importer's release would reject.
 - Size: test/lifetime.stet flies 100,000 flights past 2,000 steps in about a second. Each flight looks at every step. test/daily_check.stet signs off a daily check for ten years in under a second. Each sign-off looks at every earlier repeat's id. test/many_withdrawals.stet withdraws as many sign-offs in under a second. Each withdrawal that takes a step out looks at every step.
 
-The tracker is also compared with a model, on generated calls and restarts, on each way to extend a step and then reach it, on each mix of marks among four steps, on a repeat that's signed off many times, and on each short history of a repeat before a withdrawal. That covers which actions run, their order, what they're told, and every step's record.
+The tracker is also compared with a model, on generated calls and restarts, on each way to extend a step and then reach it, on each mix of marks among four steps, on a repeat that's signed off many times, and on each short history of a repeat before a withdrawal. That covers which actions run, their order, what they're told, why a withdrawal is refused, and every step's record.
 
 ## What's checked at run time
 Reading a logbook rejects one with a step that's beyond its margin, that's due and still waiting, or that fired early: short of its thresholds, or at totals that the aircraft hasn't reached. It also rejects a sign-off that's ahead of the totals or behind its step's `origin`, intervals that `defer` would refuse, and a repeat whose original thresholds aren't its intervals after its `origin`. It can't notice an edit that leaves a possible logbook, such as a step, an extension or an urgent mark that was taken out. Nor does it compare one step with another, so it doesn't notice a repeat that was taken out or doubled.

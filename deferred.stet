@@ -298,6 +298,12 @@ pub fn Tracker.withdraw_sign_off(edit self, id: Str, take follow_up: FollowUp) -
     }) {
       fails :next_step_extended
     } else if (any other, next in before.steps {
+      before.is_next_step(other, id)
+        and next.sign_off is not none
+        and not next.thresholds.is_ahead_of(before.totals)
+    }) {
+      fails :next_step_came_due
+    } else if (any other, next in before.steps {
       before.is_next_step(other, id) and next.sign_off is not none
     }) {
       fails :next_step_signed_off

@@ -174,10 +174,13 @@ internal fn Logbook.check_withdrawal(self, id: Str) -> Text? fails WithdrawRefus
   next_id = @repeat_after(id, origin) else fail :next_step_missing
   next = @steps[next_id]
 
-  // Another sign-off would bring its id back, to fire or be extended a second time. These two come
-  // first because they're for good, so nobody withdraws the next step's sign-off in vain.
+  // Another sign-off would bring its id back, to fire or be extended a second time. These three
+  // come first because they're for good, so nobody withdraws the next step's sign-off in vain.
   if next.has_fired() { fail :next_step_fired }
   if next.is_extended() { fail :next_step_extended }
+
+  // Only its own sign-off has kept it from firing, so it would fire if that were withdrawn.
+  if next.thresholds.is_crossed_by(@totals) { fail :next_step_came_due }
   if next.is_signed_off() { fail :next_step_signed_off }
   next_id
 }

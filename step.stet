@@ -74,6 +74,7 @@ pub type WithdrawRefusal =
   | next_step_missing
   | next_step_fired
   | next_step_extended
+  | next_step_came_due
   | next_step_signed_off
 
 WithdrawRefusal is Shown {
@@ -84,6 +85,7 @@ WithdrawRefusal is Shown {
       :next_step_missing => "the step that the sign-off deferred isn't in the logbook"
       :next_step_fired => "the step that the sign-off deferred has already fired"
       :next_step_extended => "the step that the sign-off deferred has been extended"
+      :next_step_came_due => "the step that the sign-off deferred came due while it was signed off"
       :next_step_signed_off => "the step that the sign-off deferred is signed off"
     }
   }

@@ -2,7 +2,7 @@
 
 import deferred {
   ActionFailed, Crossing, Firing, Flight, Grace, Hours, Intervals, Logbook, Thresholds, Totals,
-  Tracker,
+  Tracker, WithdrawRefusal,
 }
 import json
 import runs
@@ -60,13 +60,15 @@ data ModelStep {
   is_final: Bool = false,
 }
 
-// `ran` has the actions in the order that they ran, and `told` has what each was told.
+// `ran` has the actions in the order that they ran, and `told` has what each was told. `refusals`
+// has why each withdrawal that was refused was.
 data Model {
   tail: Text,
   used: [Int; 3],
   steps: List<ModelStep> = [],
   ran: List<Text> = [],
   told: List<Crossing> = [],
+  refusals: List<WithdrawRefusal> = [],
 }
 
 // Returns whether the call is accepted.
@@ -177,15 +179,30 @@ fn Model.sign_off(edit self, id: Str, lag: [Int; 3], is_final: Bool) -> Bool {
 
 // Returns whether the withdrawal is accepted.
 fn Model.withdraw(edit self, id: Str, action: Str) -> Bool {
-  at = @steps.find_where(step => step.id == id and step.done_at is not none) else return false
-  for next in @steps.filter(step => step.deferred_by == id) {
-    if next.fired_at is not none or next.is_extended or next.done_at is not none { return false }
+  if @refusal_to_withdraw(id) is some(reason) {
+    @refusals.push(reason)
+    return false
   }
 
-  @steps[at].done_at = none
-  @steps[at].action = action
-  @steps.retain(step => step.deferred_by != id)
+  edit step = @steps.first_where(step => step.id == id) else panic("it would have been refused")
+  step.done_at = none
+  step.action = action
+  @steps.retain(other => other.deferred_by != id)
   true
+}
+
+fn Model.refusal_to_withdraw(self, id: Str) -> WithdrawRefusal? {
+  step = @steps.first_where(each => each.id == id) else return :unknown_step
+  if step.done_at is none { return :not_signed_off }
+  next = try @steps.first_where(each => each.deferred_by == id)
+  if next.fired_at is not none { return :next_step_fired }
+  if next.is_extended { return :next_step_extended }
+  if next.done_at is none { return none }
+  if next.is_reached_at(@used) { :next_step_came_due } else { :next_step_signed_off }
+}
+
+fn ModelStep.is_reached_at(self, used: [Int; 3]) -> Bool {
+  [0, 1, 2].any(kind => @due[kind] is some(limit) and used[kind] >= limit)
 }
 
 // Fires the due steps that have this mark, in the order that they were deferred.
@@ -194,7 +211,7 @@ fn Model.fire(edit self, is_urgent: Bool) {
     if step.is_urgent == is_urgent
         and step.fired_at is none
         and step.done_at is none
-        and [0, 1, 2].any(kind => step.due[kind] is some(limit) and @used[kind] >= limit) {
+        and step.is_reached_at(@used) {
       step.fired_at = @used
       step.has_failed = step.action == "broken"
       @ran.push(step.action)
@@ -206,6 +223,7 @@ fn Model.fire(edit self, is_urgent: Bool) {
 
 port Actions {
   ran(id: Str, crossing: Crossing)
+  refused_withdrawal(reason: WithdrawRefusal)
 }
 
 // Each action records the id that it was made for, so one that's run for another step shows.
@@ -257,7 +275,11 @@ fn sign_off(edit tracker: Tracker, id: Str, lag: [Int; 3], is_final: Bool) -> Li
 
 // Returns what the withdrawal fired, or none if it was refused.
 fn withdraw(edit tracker: Tracker, id: Str, action_id: Id) -> List<Firing>? {
-  firing = tracker.withdraw_sign_off(id, action(action_id.text)) catch _ { return none }
+  firing = tracker.withdraw_sign_off(id, action(action_id.text)) catch WithdrawRefusal(reason) {
+    Actions.refused_withdrawal(reason)
+    return none
+  }
+
   if firing is some(fired) { [fired] } else { [] }
 }
 
@@ -361,6 +383,7 @@ fn compare(tail: Str, start: [Small; 3], calls: [Call]) -> Model {
       expect Actions.ran.calls.map(each => each.args.id) == model.ran
       expect reported == model.told.map(crossing => crossing.step)
       expect Actions.ran.calls.map(each => each.args.crossing) == model.told
+      expect Actions.refused_withdrawal.calls.map(each => each.args.reason) == model.refusals
       expect_same_state(tracker.logbook, model)
 
       // While no save is lost, even an id that was freed fires only once.
@@ -451,6 +474,7 @@ test "the tracker agrees with the model on each way to sign off a repeat and wit
     calls.push(
       each(
         Call.fly(tenths: 0, cycles: 2, day: 0),
+        Call.fly(tenths: 0, cycles: 3, day: 0),
         Call.extend(:a_2, [1; 3]),
         Call.sign_off_newest([0; 3]),
         Call.sign_off(:a_2, [1; 3], is_final: true),

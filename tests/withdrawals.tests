@@ -292,9 +292,35 @@ test "a sign-off stands once its next step has come due, though that's signed of
   runs.keeping(() => {
     var tracker = twice_signed_off(1750)
     before = json.encode(tracker.logbook)
-    expect not (tracker.withdraw_sign_off("A", ground()) fails :next_step_signed_off)
+    expect tracker.withdraw_sign_off("A", ground()) fails :next_step_came_due
     expect json.encode(tracker.logbook) == before and Grounding.ground.calls.is_empty()
     expect tracker.logbook.steps["A #3"].is_waiting()
     expect tracker.logbook.steps["A #3"].thresholds == Thresholds { hours: 2300 }
+
+    // The next step's own sign-off can still be withdrawn, but that doesn't help.
+    expect tracker.withdraw_sign_off("A #2", ground()) == Firing { step: "A #2", outcome: :done }
+    expect tracker.withdraw_sign_off("A", ground()) fails :next_step_fired
+  })
+}
+
+test "a next step that was signed off as final comes due too, on its date" {
+  runs.keeping(() => {
+    var tracker = Tracker.new("N101", start)
+    (due, repeat) = (Thresholds { day: date("2027-02-01") }, Intervals { calendar: :days(30) })
+    _ = tracker.defer("B", due, inspect(), repeat: repeat)
+    _ = tracker.sign_off("B", start)
+    _ = tracker.advance_to(date("2027-01-20"))
+    _ = tracker.sign_off("B #2", totals_at(1000, 500, "2027-01-20"), is_final: true)
+
+    _ = tracker.advance_to(date("2027-02-05"))
+    expect tracker.withdraw_sign_off("B", inspect()) fails :next_step_signed_off
+    _ = tracker.advance_to(date("2027-02-06"))
+    if each(false, true) { _ = restart(edit tracker, _ => inspect()) }
+    expect tracker.withdraw_sign_off("B", inspect()) fails :next_step_came_due
+    too_late(() => {
+      expect tracker.withdraw_sign_off("B", inspect()) fails :next_step_came_due
+    })
+
+    expect orders().is_empty()
   })
 }
