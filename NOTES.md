@@ -1,8 +1,7 @@
 # Notes
 
 ## Open questions
-- **Should a sign-off be withdrawn once its next step has fired or been extended?** The ticket has that step leave the logbook and frees its id. That would lose its firing, failure or extension, and signing off again would bring the same step back to fire or be extended a second time, against rules 3, 4 and 7. So for now it's refused. This includes a sign-off that's so badly mistyped that its next step fires at once.
-- **Should a planner be able to mend a sign-off without firing its step?** If the aircraft has reached a threshold since, rule 2 fires the step as soon as its sign-off is withdrawn, before the right one can be made. Avoiding that would take one call that replaces a sign-off.
+None.
 
 ## Rules that must always hold
 1. Adding a flight never lowers the aircraft's hours or cycles, and the calendar never goes back.
@@ -17,7 +16,7 @@
 10. A step's mark, urgent or ordinary, never changes.
 11. No flight moves the calendar by more than 180 days.
 12. "Never sent" is never said of a request that the other system received.
-13. A sign-off changes only by being withdrawn, and while it stands its step's action never runs.
+13. A sign-off changes only by being withdrawn, and while it stands its step's action never runs. It stands for good once its next step has fired, been extended or come due.
 14. Until a final sign-off, a repeating inspection always has exactly one step that isn't signed off, also across restarts.
 15. A repeat's original thresholds are exactly its intervals after the work that was last signed off.
 16. No sign-off is ahead of the tracker's totals, or behind the sign-off that deferred its step.
@@ -34,6 +33,7 @@
 - A sign-off fires nothing but the next step, so a task that's out of time can still make one whose next step isn't due.
 - A step that doesn't repeat can be signed off as final too. The mark is kept, and changes nothing.
 - A sign-off may be at the very totals of the one before it. Its next step is then due at the same original thresholds.
+- A sign-off that's so badly mistyped that its next step fires at once can't be withdrawn.
 - A withdrawal fires nothing but its own step, so a task that's out of time can still make one whose step isn't due.
 - Paperwork that's several intervals late defers one next step, which fires once. The intervals that were missed get no steps of their own.
 - An interval that's too long ever to fit isn't refused when its step is deferred. Only a final sign-off of that step is then accepted.
