@@ -277,7 +277,6 @@ internal fn Logbook.move_without_firing(edit self, totals: Totals) {
   claim @follows(old self)
 
   @totals = totals
-  proof flights_keep_repeats(old self, self)
 }
 
 internal fn Logbook.would_fire_any(self, totals: Totals) -> Bool {
