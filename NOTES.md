@@ -11,7 +11,7 @@ None.
 5. An extended threshold is never more than the original plus the directive's margin.
 6. A call that's refused changes nothing.
 7. An action's failure is never lost: it's returned, and stays on its step.
-8. A call that begins after its task was told to stop, by a cancel or a signal, or past its deadline, uses up no step. README.md gives the limit for a signal, which is a millisecond.
+8. A call that begins after its task was told to stop, by a cancel or a signal, or past its deadline, uses up no step. README.md gives the limit, which is a signal in the last few milliseconds.
 9. In one call, no ordinary step's action starts before every urgent one that's due has run, and each due step still fires exactly once.
 10. A step's mark, urgent or ordinary, never changes.
 11. No flight moves the calendar by more than 180 days.

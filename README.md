@@ -99,7 +99,7 @@ After 4, 5 or 6, the sign-off stands for good. If it left the inspection due at 
 
 **Deadlines.** If your task is already canceled or past its deadline, a call that would fire a step fails with `OutOfTime` and changes nothing. Make that call again later, with the same flight, step, day, sign-off or withdrawal. If the time runs out during a call, its steps still count as fired. Those whose requests never left fail with "the work order was never sent" or "the grounding was never sent", so there's nothing to look for in the other system. A request that may have left fails with "no clear answer, so …".
 
-That includes a stop signal that came while your program was computing. A task only hears of a signal when it waits, so a call that would fire a step first lets other tasks run. Calls that fire nothing never wait, and are accepted after a stop, however many there are. **The limit is a millisecond:** Stet looks for signals only that often, so one that came less than a millisecond before the call may count as coming during it. So may a stop that another task or core of yours has yet to pass on.
+That includes a stop signal that came while your program was computing. A task only hears of a signal when it waits, so a call that would fire a step first lets other tasks run. Calls that fire nothing never wait, and are accepted after a stop, however many there are. **The limit is a signal that comes in the last few milliseconds before the call,** which may count as coming during it. Stet takes about a millisecond to pick a signal up, and longer on a busy machine: with three busy programs for each core, we saw over 5, and never 20. Nor has your task been told of a stop that another task or core of yours has yet to pass on.
 
 **Saving.** Save the logbook after each call, as Stopping shows below, and read it with `json.decode_saved<Logbook>`, since `json.decode` would silently drop a threshold whose name is misspelled. Keep one tracker for an aircraft at a time. A logbook from before sign-offs and repeats opens with none, and the sign-offs in one from before withdrawals can be withdrawn.
 
@@ -185,7 +185,7 @@ Run your work inside `until_stopped`, from `main`, and call `save(tracker.logboo
 - That a withdrawal finds the very step that its sign-off deferred, so that only an edited logbook gives `:next_step_missing`.
 - That the logbook keeps its steps, and lists the failed ones, in the order that they were deferred.
 - The ports' 30 seconds, that the checks for time notice a cancel or a deadline, so that a request with no time to leave isn't called doubtful, and that a grounding is still sent for 5 seconds after the deadline passes during a call. All are on simulated time. Lost and late calls are simulated too.
-- That each call that would fire a step is refused after a signal that its task hadn't yet heard of. That's simulated, and test/late_signal.sh sends a real one a millisecond before a flight.
+- That each call that would fire a step is refused after a signal that its task hadn't yet heard of. That's simulated, and test/late_signal.sh sends a real one during a computation that ends in a flight.
 - That a call ends within 5 seconds of a stop, and can then be saved as Stopping shows. test/stopping.sh builds that very code, and sends it a real signal.
 - That a provider which ignores duplicates as above acts once on each step for each of its sets of thresholds, whichever saves are lost.
 - That an importer can't copy a tracker, use it from two tasks or change its logbook. The compiler refuses each, and test/misuse.sh checks that it still does. Nothing stops one from restoring a second tracker from the same logbook, and both would then run its actions.

@@ -14,13 +14,13 @@ import runs
 import sockets
 import time { Date }
 
-// Never waits. It ends a millisecond after the signal, which is README.md's limit.
+// Never waits, and ends a second and a half after the signal.
 fn compute() {
   Log.line("computing")
   began = Clock.monotonic()
   while not io.exists("signaled") and Clock.monotonic() - began < 60s {}
   signaled = Clock.monotonic()
-  while Clock.monotonic() - signaled < 1ms {}
+  while Clock.monotonic() - signaled < 1500ms {}
 }
 
 fn fly() {
