@@ -99,7 +99,7 @@ After 4, 5 or 6, the sign-off stands for good. If it left the inspection due at 
 
 **Deadlines.** If your task is already canceled or past its deadline, a call that would fire a step fails with `OutOfTime` and changes nothing. Make that call again later, with the same flight, step, day, sign-off or withdrawal. If the time runs out during a call, its steps still count as fired. Those whose requests never left fail with "the work order was never sent" or "the grounding was never sent", so there's nothing to look for in the other system. A request that may have left fails with "no clear answer, so …".
 
-That includes a stop signal that came while your program was computing. A task only hears of a signal when it waits, so a call that would fire a step first lets other tasks run. Calls that fire nothing never wait, and are accepted after a stop, however many there are. **The limit is a signal that comes in the last few milliseconds before the call,** which may count as coming during it. Stet takes about a millisecond to pick a signal up, and longer on a busy machine: with three busy programs for each core, we saw over 5, and never 20. Nor has your task been told of a stop that another task or core of yours has yet to pass on.
+**Signals.** A stop signal that came while your program was computing gives `OutOfTime` too. A task only hears of a signal when it waits, so a call that would fire a step first lets other tasks run. Calls that fire nothing never wait, and are accepted after a stop, however many there are. **The limit is a signal that comes in the last few milliseconds before the call,** which may count as coming during it. Stet takes about a millisecond to pick a signal up, and longer on a busy machine. With three busy programs for each core, it sometimes took over 5 ms, and was never seen to take 20. If another task or core of yours passes the stop on, add the time that that takes.
 
 **Saving.** Save the logbook after each call, as Stopping shows below, and read it with `json.decode_saved<Logbook>`, since `json.decode` would silently drop a threshold whose name is misspelled. Keep one tracker for an aircraft at a time. A logbook from before sign-offs and repeats opens with none, and the sign-offs in one from before withdrawals can be withdrawn.
 
