@@ -8,7 +8,7 @@ import json
 import runs
 import sim
 import tasks
-import ../helpers { date }
+import ../helpers { date, totals_at }
 
 // Records the requests that reach a system. A port's own `calls` also has those that never left.
 port Inbox {
@@ -209,6 +209,25 @@ test "groundings whose turn comes after their 5 more seconds were never sent" {
   expect fly_until(each(Stop.all), 3500ms, [Action.grounding; 7])
     == [:done, :done, :done, :done, grounding_in_doubt, grounding_unsent, grounding_unsent]
   expect received() == ["0", "1", "2", "3", "4"]
+}
+
+test "after the deadline, an ordinary grounding is sent and an urgent work order isn't" {
+  sim.set_max_delay(0ms)
+  runs.keeping(() => {
+    var tracker = Tracker.new("N101", totals_at(1000, 500, "2027-01-07"))
+    due = Thresholds { cycles: 501 }
+    _ = tracker.defer("G", due, follow_up(:grounding))
+    for id in ["U", "V", "W"] {
+      _ = tracker.defer(id, due, follow_up(:work_order), is_urgent: true)
+    }
+
+    began = Clock.monotonic()
+    firings = tasks.limit_waits(3s, () => tracker.add_flight(flight))
+    expect Clock.monotonic() - began == 5s
+    expect firings.map(firing => firing.step) == ["U", "V", "W", "G"]
+    expect firings.map(firing => firing.outcome) == [:done, order_in_doubt, order_unsent, :done]
+    expect received() == ["U", "V", "G"] and tracker.logbook.failed_steps() == ["V", "W"]
+  })
 }
 
 // The systems answer on whole seconds, so the stop often comes just as a request is to leave.

@@ -185,3 +185,32 @@ test "a sign-off whose next step would be out of range is only accepted as final
     expect tracker.sign_off("A", start, is_final: true) is none
   })
 }
+
+test "a planner's id that looks like a repeat's is a first step's id" {
+  runs.keeping(() => {
+    var tracker = Tracker.new("N101", start)
+    (due, repeat) = (Thresholds { cycles: 510 }, Intervals { cycles: 10 })
+    _ = tracker.defer("A #2", due, inspect(), repeat: repeat)
+    expect tracker.sign_off("A #2", start) == waiting("A #2 #2")
+    expect restart(edit tracker, _ => inspect()) == ["A #2"]
+    expect tracker.sign_off("A #2 #2", start) == waiting("A #2 #3")
+    expect fly_to(edit tracker, totals_at(1000, 510, "2027-01-07")) == ["A #2 #3"]
+    expect WorkOrders.opened.map(order => order.step) == ["A #2 #3"]
+  })
+}
+
+test "a monthly repeat that a short month has moved doesn't go back to the month's end" {
+  runs.keeping(() => {
+    var tracker = Tracker.new("N101", start)
+    (due, repeat) = (Thresholds { day: date("2027-01-31") }, Intervals { calendar: :months(1) })
+    _ = tracker.defer("M", due, inspect(), repeat: repeat)
+    expect tracker.advance_to(date("2027-01-31")) == [Firing { step: "M", outcome: :done }]
+    expect tracker.sign_off("M", tracker.logbook.totals) == waiting("M #2")
+    expect tracker.logbook.steps["M #2"].thresholds == Thresholds { day: date("2027-02-28") }
+
+    expect tracker.advance_to(date("2027-02-28")) == [Firing { step: "M #2", outcome: :done }]
+    expect tracker.sign_off("M #2", tracker.logbook.totals) == waiting("M #3")
+    expect tracker.advance_to(date("2027-03-27")).is_empty()
+    expect tracker.advance_to(date("2027-03-28")) == [Firing { step: "M #3", outcome: :done }]
+  })
+}

@@ -5,6 +5,7 @@ import deferred {
 import json
 import runs
 import ../helpers { date, totals_at }
+import ./tracker_helpers { fly_to, restart_with_steps }
 
 with deferred
 
@@ -66,6 +67,22 @@ test "a logbook that was saved without marks opens, and its steps are ordinary" 
     expect tracker.add_flight(Flight { hours: 1, cycles: 1, day: date("2027-01-07") })
       == [Firing { step: "inspect", outcome: :done }, Firing { step: "replace", outcome: :done }]
   })
+}
+
+test "a store that reorders the steps changes the order of firing within each group" {
+  runs.keeping(() => {
+    var tracker = Tracker.new("N101", totals_at(1000, 500, "2027-01-07"))
+    for id in ["20", "3", "G"] {
+      _ = tracker.defer(id, Thresholds { cycles: 501 }, action_for(id), is_urgent: id == "G")
+    }
+
+    restart_with_steps(edit tracker, ["3", "20", "G"], action_for)
+    expect fly_to(edit tracker, totals_at(1000, 501, "2027-01-07")) == ["G", "3", "20"]
+  })
+}
+
+fn action_for(id: Str) -> FollowUp {
+  if id == "G" { deferred.ground_tail("Time-expired") } else { deferred.open_work_order("Inspect") }
 }
 
 data UnknownStep { id: Text }

@@ -1,6 +1,7 @@
 import deferred { ActionFailed, Crossing, Firing, Flight, Grace, Thresholds, Totals, Tracker }
 import runs
-import ../helpers { date }
+import ../helpers { date, totals_at }
+import ./tracker_helpers { fly_to }
 
 port Pager {
   page(crossing: Crossing)
@@ -146,5 +147,22 @@ test "only a known step with a margin can be extended" {
     _ = tracker.defer("inspect", Thresholds { hours: 600 }, page)
     expect tracker.extend("inspect", Grace { hours: 0.1 }) fails :beyond_margin
     expect tracker.extend("other", Grace { hours: 0.1 }) fails :unknown_step
+  })
+}
+
+test "a late flight counts against an extension, each time that it's given" with deferred {
+  runs.keeping(() => {
+    var tracker = Tracker.new("N101", totals_at(1000, 500, "2027-01-07"))
+    margin = Grace { hours: 60 }
+    _ = tracker.defer("A", Thresholds { hours: 1600 }, deferred.open_work_order("Inspect"), margin)
+    expect fly_to(edit tracker, totals_at(1595, 700, "2027-04-01")).is_empty()
+    tracker.extend("A", margin)
+
+    late = Flight { hours: 10, cycles: 1, day: date("2027-03-31") }
+    for _ in 0..2 { expect tracker.add_flight(late).is_empty() }
+    expect tracker.logbook.totals == totals_at(1615, 702, "2027-04-01")
+    expect fly_to(edit tracker, totals_at(1659.9, 702, "2027-04-01")).is_empty()
+    expect tracker.logbook.steps["A"].is_waiting()
+    expect fly_to(edit tracker, totals_at(1660, 702, "2027-04-01")) == ["A"]
   })
 }

@@ -25,6 +25,15 @@ pub fn restart(edit tracker: Tracker, follow_up_for: fn(Str) -> FollowUp) -> Lis
   asked
 }
 
+// Restarts from JSON that was rewritten to have just these steps, in this order.
+pub fn restart_with_steps(edit tracker: Tracker, ids: [Text], follow_up_for: fn(Str) -> FollowUp) {
+  logbook = tracker.logbook
+  (tail, totals) = (json.encode(logbook.tail), json.encode(logbook.totals))
+  steps = ids.map(id => "{json.encode(id)}:{json.encode(logbook.steps[id])}").join(",")
+  saved = "\{\"tail\":{tail},\"totals\":{totals},\"steps\":\{{steps}}}"
+  tracker = Tracker.restore(json.decode_saved<Logbook>(saved), follow_up_for)
+}
+
 // Runs `f` in a task that's past its deadline.
 pub fn too_late(f: fn()) {
   tasks.limit_waits(1s, () => {

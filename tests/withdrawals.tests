@@ -7,7 +7,7 @@ import deferred {
 import json
 import runs
 import ../helpers { date, totals_at }
-import ./tracker_helpers { fly_to, restart, too_late }
+import ./tracker_helpers { fly_to, restart, restart_with_steps, too_late }
 
 with deferred
 
@@ -182,6 +182,34 @@ test "an inspection repeats again once its final sign-off is withdrawn" {
   })
 }
 
+// As `repeating_tracker`, but a withdrawal has given "A #2" a grounding in place of its work order.
+fn repeat_with_new_action() -> Tracker {
+  var tracker = repeating_tracker()
+  _ = tracker.sign_off("A #2", start, is_final: true)
+  expect tracker.withdraw_sign_off("A #2", ground()) is none
+  tracker
+}
+
+test "the action that a withdrawal gives a repeat is handed on to the next" {
+  runs.keeping(() => {
+    var tracker = repeat_with_new_action()
+    done_at = totals_at(1000, 600, "2027-01-07")
+    expect fly_to(edit tracker, done_at) == ["A #2"]
+    _ = tracker.sign_off("A #2", done_at)
+    expect fly_to(edit tracker, totals_at(1000, 700, "2027-01-07")) == ["A #3"]
+    expect Grounding.grounded.map(each => each.step) == ["A #2", "A #3"] and orders().is_empty()
+  })
+}
+
+test "a restart undoes that action, unless it's kept under the first step's id" {
+  runs.keeping(() => {
+    var tracker = repeat_with_new_action()
+    expect restart(edit tracker, _ => inspect()) == ["A"]
+    expect fly_to(edit tracker, totals_at(1000, 600, "2027-01-07")) == ["A #2"]
+    expect orders() == [("A #2", "Inspect")] and Grounding.ground.calls.is_empty()
+  })
+}
+
 test "the next step's id is free again, and the steps after it keep their order" {
   runs.keeping(() => {
     var tracker = repeating_tracker()
@@ -224,19 +252,12 @@ test "a sign-off stands once its next step has fired or been extended" {
   })
 }
 
-// Saves the logbook with just these steps, in this order, and restores a tracker from that.
-fn restore_with(logbook: Logbook, ids: [Text]) -> Tracker {
-  steps = ids.map(id => "{json.encode(id)}:{json.encode(logbook.steps[id])}").join(",")
-  saved = "\{\"tail\":\"N101\",\"totals\":{json.encode(logbook.totals)},\"steps\":\{{steps}}}"
-  Tracker.restore(json.decode_saved<Logbook>(saved), _ => inspect())
-}
-
 test "sign-offs at the same totals are withdrawn latest first, however the JSON is ordered" {
   runs.keeping(() => {
     var tracker = repeating_tracker()
     for number in 2..12 { _ = tracker.sign_off("A #{number}", start) }
     ids = tracker.logbook.steps.keys()
-    tracker = restore_with(tracker.logbook, each(ids, ids.sorted(), ids.reversed()))
+    restart_with_steps(edit tracker, each(ids, ids.sorted(), ids.reversed()), _ => inspect())
 
     for latest in reverse 0..11 {
       for id in ids[..latest] {
@@ -257,7 +278,7 @@ test "a sign-off whose next step was edited out stands" {
     done_at = totals_at(1030, 520, "2027-01-20")
     _ = fly_to(edit tracker, done_at)
     _ = tracker.sign_off("A #2", done_at)
-    tracker = restore_with(tracker.logbook, ["A", "A #3"])
+    restart_with_steps(edit tracker, ["A", "A #3"], _ => inspect())
     expect tracker.withdraw_sign_off("A", inspect()) fails :next_step_missing
   })
 }
