@@ -169,12 +169,11 @@ pub fn Tracker.defer(
     }
   }
 
-  @logbook.check_defer(id, due, repeat)
-  if due.is_crossed_by(@logbook.totals) and is_out_of_time() { fail OutOfTime {} }
+  plan = @logbook.plan_defer(id, due, margin, is_urgent, repeat)
+  if plan.fires and is_out_of_time() { fail OutOfTime {} }
 
-  has_fired = @logbook.defer(id, due, margin, is_urgent, repeat)
-  if @logbook.step(id).needs_action() { @follow_ups[id] = follow_up }
-  if has_fired { run_action(id, follow_up, edit @logbook) } else { none }
+  @logbook.defer(id, plan)
+  give_action(id, follow_up, plan.fires, edit @logbook, edit @follow_ups)
 }
 
 // Grants a waiting step its one extension, which may move several of its thresholds.
@@ -258,18 +257,16 @@ pub fn Tracker.sign_off(edit self, id: Str, done_at: Totals, is_final: Bool = fa
   }
 
   sign_off = SignOff { done_at, is_final }
-  next = @logbook.check_sign_off(id, sign_off)
-  if next is some(step) and step.thresholds.is_crossed_by(@logbook.totals) and is_out_of_time() {
-    fail OutOfTime {}
-  }
+  plan = @logbook.plan_sign_off(id, sign_off)
+  fires = plan is some(next) and next.fires
+  if fires and is_out_of_time() { fail OutOfTime {} }
 
-  deferred_id = @logbook.sign_off(id, sign_off)
+  deferred_id = @logbook.sign_off(id, sign_off, plan)
   kept = @follow_ups.swap_remove(id)
   next_id = try deferred_id
   follow_up = kept else panic("a repeating step keeps its action until it's signed off")
-  @follow_ups[next_id] = follow_up
-  if not @logbook.step(next_id).has_fired() { return NextStep { id: next_id, outcome: none } }
-  NextStep { id: next_id, outcome: run_action(next_id, follow_up, edit @logbook).outcome }
+  firing = give_action(next_id, follow_up, fires, edit @logbook, edit @follow_ups)
+  NextStep { id: next_id, outcome: firing?.outcome }
 }
 
 // Takes back a sign-off that was made by mistake, and gives its step this action. Any next step
@@ -353,16 +350,12 @@ pub fn Tracker.withdraw_sign_off(edit self, id: Str, take follow_up: FollowUp) -
     }
   }
 
-  next_id = @logbook.check_withdrawal(id)
-  step = @logbook.step(id)
-  if not step.has_fired() and step.thresholds.is_crossed_by(@logbook.totals) and is_out_of_time() {
-    fail OutOfTime {}
-  }
+  plan = @logbook.plan_withdrawal(id)
+  if plan.fires and is_out_of_time() { fail OutOfTime {} }
 
-  has_fired = @logbook.withdraw_sign_off(id)
-  if next_id is some(removed) { @follow_ups.swap_remove(removed) }
-  if @logbook.step(id).needs_action() { @follow_ups[id] = follow_up }
-  if has_fired { run_action(id, follow_up, edit @logbook) } else { none }
+  @logbook.withdraw_sign_off(id, plan)
+  if plan.removed_id is some(next_id) { @follow_ups.swap_remove(next_id) }
+  give_action(id, follow_up, plan.fires, edit @logbook, edit @follow_ups)
 }
 
 // Adds a flight, and runs the action of each step that it makes due, the urgent ones first. An
@@ -577,9 +570,24 @@ pub fn ground_tail(why: Str) -> FollowUp uses Grounding, tasks {
   }
 }
 
+// Gives a step its action, which runs now if this call has fired the step. It's kept only if it's
+// still to run, or to be handed on to a repeat.
+fn give_action(
+  id: Str,
+  take follow_up: FollowUp,
+  fires: Bool,
+  edit logbook: Logbook,
+  edit follow_ups: Map<Text, FollowUp>,
+) -> Firing? {
+  proved require logbook.steps.has(id) and if fires { logbook.may_run_action(id) }
+
+  firing = if fires { some(run_action(id, follow_up, edit logbook)) } else { none }
+  if logbook.step(id).needs_action() { follow_ups[id] = follow_up }
+  firing
+}
+
 fn run_action(id: Str, follow_up: FollowUp, edit logbook: Logbook) -> Firing {
-  proved require logbook.steps.has(id) and logbook.steps[id].has_fired()
-  proved require logbook.steps[id].failure is none and logbook.steps[id].sign_off is none
+  proved require logbook.may_run_action(id)
   claim call_action.calls.size == 1
   claim before call_action(crossing, _) {
     crossing == Crossing {

@@ -74,40 +74,54 @@ internal fn Logbook.step(self, id: Str) -> read Step {
   @steps[id]
 }
 
-// Fails with the first reason that there is to refuse this step.
-internal fn Logbook.check_defer(self, id: Str, due: Thresholds, repeat: Intervals?)
-    fails DeferRefusal {
-  if @steps.has(id) { fail :duplicate_id }
-  if due.is_empty() { fail :no_threshold }
-  if repeat is some(intervals) and not intervals.can_repeat() { fail :bad_repeat }
+// Deferring, signing off and withdrawing each take two calls, since the tracker has to check for
+// time after it knows that a step would fire, and before anything has changed. A `plan_…` method
+// refuses or decides, and changes nothing. Its partner carries that very plan out, as its `proved
+// require` makes sure, and decides nothing again.
+internal data Plan {
+  // The new step, the next step or the withdrawn one, as it's to be stored.
+  step: Step,
+  // Whether it's this call that fires it.
+  fires: Bool,
+  // The step that a withdrawal takes out.
+  removed_id: Text? = none,
 }
 
-// Adds a step, and returns whether it fired at once. Refusing a step that's already overdue would
-// leave it without its follow-up.
-internal fn Logbook.defer(
-  edit self,
+// A step that's already due fires at once. Refusing it would leave it without its follow-up.
+fn Logbook.plan_to_store(self, take step: Step) -> Plan {
+  fires = step.fire_if_due(@totals)
+  Plan { step, fires }
+}
+
+// Plans a new step, or fails with the first reason that there is to refuse it.
+internal fn Logbook.plan_defer(
+  self,
   id: Str,
   due: Thresholds,
   margin: Grace,
   is_urgent: Bool = false,
   repeat: Intervals? = none,
-) -> Bool fails DeferRefusal {
+) -> Plan fails DeferRefusal {
   claim fails
-    == ((old @steps).has(id)
+    == (@steps.has(id)
       or due == Thresholds {}
       or (repeat is some(intervals) and not intervals.are_positive()))
-  claim if fails { identical(self, old self) }
-  claim if succeeds {
-    @has_new_step(id, due, margin, is_urgent, repeat) and result == @steps[id].has_fired()
-  }
 
+  if @steps.has(id) { fail :duplicate_id }
+  if due.is_empty() { fail :no_threshold }
+  if repeat is some(intervals) and not intervals.can_repeat() { fail :bad_repeat }
+  @plan_to_store(Step.new(due, margin, is_urgent, repeat))
+}
+
+internal fn Logbook.defer(edit self, id: Str, plan: Plan) {
+  spec new = plan.step
+
+  proved require @plan_defer(id, new.original, new.margin, new.is_urgent, new.repeat) returns plan
+  claim @has_new_step(id, new.original, new.margin, new.is_urgent, new.repeat)
+  claim plan.fires == @steps[id].has_fired()
   claim @changed_only(id, old self)
 
-  @check_defer(id, due, repeat)
-  var step = Step.new(due, margin, is_urgent, repeat)
-  has_fired = step.fire_if_due(@totals)
-  @steps[id] = step
-  has_fired
+  @steps[id] = plan.step
 }
 
 internal fn Logbook.extend(edit self, id: Str, grace: Grace) fails ExtendRefusal {
@@ -120,9 +134,9 @@ internal fn Logbook.extend(edit self, id: Str, grace: Grace) fails ExtendRefusal
   step.extend(grace)
 }
 
-// Returns the step that this sign-off would defer, if any, or fails with the first reason that
-// there is to refuse it.
-internal fn Logbook.check_sign_off(self, id: Str, sign_off: SignOff) -> Step? fails SignOffRefusal {
+// Plans the step that this sign-off would defer, if any, or fails with the first reason that there
+// is to refuse it.
+internal fn Logbook.plan_sign_off(self, id: Str, sign_off: SignOff) -> Plan? fails SignOffRefusal {
   step = @steps.get(id) else fail :unknown_step
   if step.is_signed_off() { fail :already_signed_off }
   if @totals.is_behind(sign_off.done_at) { fail :ahead_of_tracker }
@@ -130,21 +144,19 @@ internal fn Logbook.check_sign_off(self, id: Str, sign_off: SignOff) -> Step? fa
     fail :behind_last_sign_off
   }
 
-  step.next(id, sign_off)
+  @plan_to_store(try step.next(id, sign_off))
 }
 
-// Signs a step off. If that defers a next step, it returns its id, and that step may have fired.
-internal fn Logbook.sign_off(edit self, id: Str, sign_off: SignOff) -> Text? fails SignOffRefusal {
-  claim if fails { identical(self, old self) }
-  claim if succeeds { @is_signed_off_from(old self, id, sign_off, result) }
-  claim if succeeds and result is some(next_id) { @steps[next_id].failure is none }
+// Signs a step off. If that defers a next step, it returns its id.
+internal fn Logbook.sign_off(edit self, id: Str, sign_off: SignOff, plan: Plan?) -> Text? {
+  proved require @plan_sign_off(id, sign_off) returns plan
+  claim @is_signed_off_from(old self, id, sign_off, result)
+  claim if result is some(next_id) { @steps[next_id].failure is none }
 
-  next = @check_sign_off(id, sign_off)
   @steps[id].note_sign_off(sign_off)
-  var step = try next
+  next = try plan
   next_id = @unused_id(@steps[id].first_id(id))
-  _ = step.fire_if_due(@totals)
-  @steps[next_id] = step
+  @steps[next_id] = next.step
   next_id
 }
 
@@ -159,9 +171,18 @@ fn Logbook.unused_id(self, first_id: Str) -> Text {
 
 fn numbered(first_id: Str, number: Int) -> Text { "{first_id} #{number}" }
 
+// Plans a step without its sign-off, or fails with the first reason that there is to refuse that.
+// The step fires if the aircraft reached one of its thresholds while it was signed off.
+internal fn Logbook.plan_withdrawal(self, id: Str) -> Plan fails WithdrawRefusal {
+  removed_id = @check_withdrawal(id)
+  var step = @steps[id]
+  step.withdraw_sign_off()
+  Plan { ..@plan_to_store(step), removed_id }
+}
+
 // Returns the id of the step that would leave with this step's sign-off, if any, or fails with the
 // first reason that there is to refuse the withdrawal.
-internal fn Logbook.check_withdrawal(self, id: Str) -> Text? fails WithdrawRefusal {
+fn Logbook.check_withdrawal(self, id: Str) -> Text? fails WithdrawRefusal {
   claim if succeeds {
     every other: Text { @is_next_step(other, id) == (result == other) }
   }
@@ -209,27 +230,23 @@ fn is_numbered_before(id: Str, other: Str) -> Bool {
   id.size < other.size or (id.size == other.size and id < other)
 }
 
-// Withdraws a step's sign-off, and takes out any step that it deferred. Returns whether the step
-// then fired, as it does if the aircraft reached one of its thresholds while it was signed off.
-internal fn Logbook.withdraw_sign_off(edit self, id: Str) -> Bool fails WithdrawRefusal {
-  claim if fails { identical(self, old self) }
-  claim if succeeds { @is_withdrawn_from(old self, id) }
-  claim if succeeds { result == (old @steps)[id].is_overdue_at(@totals) }
-  claim if succeeds { @steps[id].failure == (old @steps)[id].failure }
-  claim if succeeds { @steps.keys() == (old self).ids_without_next_step(id) }
+// Withdraws a step's sign-off, and takes out any step that it deferred.
+internal fn Logbook.withdraw_sign_off(edit self, id: Str, plan: Plan) {
+  proved require @plan_withdrawal(id) returns plan
+  claim @is_withdrawn_from(old self, id)
+  claim plan.fires == (old @steps)[id].is_overdue_at(@totals)
+  claim @steps[id].failure == (old @steps)[id].failure
+  claim @steps.keys() == (old self).ids_without_next_step(id)
 
   // `swap_remove` would change the order of the other steps.
-  if @check_withdrawal(id) is some(next_id) {
+  if plan.removed_id is some(next_id) {
     @steps.retain((other, _) => other != next_id)
     prove @steps.keys() == (old @steps).keys().filter(other => other != next_id)
   }
 
   prove @steps.keys() == (old self).ids_without_next_step(id)
-  edit step = @steps[id]
-  step.withdraw_sign_off()
-  has_fired = step.fire_if_due(@totals)
+  @steps[id] = plan.step
   proof withdrawals_keep_repeats(old self, self, id)
-  has_fired
 }
 
 // Takes the aircraft to these totals. Returns the ids of the steps that they fired, in the order
@@ -435,6 +452,14 @@ internal spec fn Logbook.needs_action(self, id: Str) -> Bool {
   @steps.get(id) is some(step)
     and step.sign_off is none
     and (step.fired_at is none or step.repeat is not none)
+}
+
+// Whether the step has fired, and has neither a failure nor a sign-off.
+internal spec fn Logbook.may_run_action(self, id: Str) -> Bool {
+  @steps.get(id) is some(step)
+    and step.fired_at is not none
+    and step.failure is none
+    and step.sign_off is none
 }
 
 internal spec fn Logbook.repeats(self, id: Str) -> Bool {

@@ -9,13 +9,21 @@ fn totals(hours: Hours, cycles: Cycles, day: Str = "2027-01-08") -> Totals {
   Totals { hours, cycles, day: date(day) }
 }
 
+// Returns whether the step fired at once.
+fn Logbook.plan_and_defer(edit self, id: Str, due: Thresholds) -> Bool {
+  plan = @plan_defer(id, due, Grace {})
+  @defer(id, plan)
+  plan.fires
+}
+
 test "a step fires at its first threshold, and not again at the others" {
   var logbook = new_logbook()
-  expect not logbook.defer(
-    "a",
-    Thresholds { hours: 600, cycles: 400, day: date("2028-01-07") },
-    Grace {},
-  )
+  expect not logbook.plan_and_defer("a", Thresholds {
+    hours: 600,
+    cycles: 400,
+    day: date("2028-01-07"),
+  })
+
   expect logbook.move_to(totals(500, 399)).is_empty()
   expect logbook.move_to(totals(501, 400)) == ["a"]
   fired_at = logbook.totals
@@ -25,28 +33,28 @@ test "a step fires at its first threshold, and not again at the others" {
 
 test "steps that one flight crosses fire in the order that they were deferred" {
   var logbook = new_logbook()
-  _ = logbook.defer("c", Thresholds { hours: 5 }, Grace {})
-  _ = logbook.defer("b", Thresholds { hours: 50 }, Grace {})
-  _ = logbook.defer("a", Thresholds { hours: 1, cycles: 1 }, Grace {})
+  _ = logbook.plan_and_defer("c", Thresholds { hours: 5 })
+  _ = logbook.plan_and_defer("b", Thresholds { hours: 50 })
+  _ = logbook.plan_and_defer("a", Thresholds { hours: 1, cycles: 1 })
   expect logbook.move_to(totals(5, 1)) == ["c", "a"]
 }
 
 test "a step that's already overdue fires at once" {
   var logbook = new_logbook()
-  expect logbook.defer("a", Thresholds { day: date("2026-06-01") }, Grace {})
+  expect logbook.plan_and_defer("a", Thresholds { day: date("2026-06-01") })
   expect logbook.move_to(totals(1, 1)).is_empty()
 }
 
 test "an id can't be used twice, even after its step has fired" {
   var logbook = new_logbook()
-  _ = logbook.defer("a", Thresholds { hours: 1 }, Grace {})
-  expect logbook.defer("a", Thresholds { hours: 9 }, Grace {}) fails :duplicate_id
+  _ = logbook.plan_and_defer("a", Thresholds { hours: 1 })
+  expect logbook.plan_and_defer("a", Thresholds { hours: 9 }) fails :duplicate_id
   expect logbook.move_to(totals(1, 1)) == ["a"]
-  expect logbook.defer("a", Thresholds { hours: 9 }, Grace {}) fails :duplicate_id
+  expect logbook.plan_and_defer("a", Thresholds { hours: 9 }) fails :duplicate_id
 }
 
 test "a step needs a threshold" {
   var logbook = new_logbook()
-  expect logbook.defer("a", Thresholds {}, Grace {}) fails :no_threshold
+  expect logbook.plan_and_defer("a", Thresholds {}) fails :no_threshold
   expect logbook.steps.is_empty()
 }

@@ -48,11 +48,12 @@ refused edit-overlap '_ = tasks.all(() => tracker.add_flight(flight), () => trac
 refused capture-edited '_ = tasks.isolated(() => tracker.advance_to(day))'
 
 # A changed logbook could be restored, with a step fired and its action never run.
+# An importer can't make a plan either, so a panic stands in for one.
 book='var book = copy tracker.logbook'
 refused not-public "$book; _ = book.move_to(book.totals)"
-refused not-public "$book; _ = book.defer(\"b\", Thresholds { hours: 0 }, Grace {})"
-refused not-public "$book; _ = book.sign_off(\"a\", deferred.SignOff { done_at: book.totals, is_final: true })"
-refused not-public "$book; _ = book.withdraw_sign_off(\"a\")"
+refused not-public "$book; book.defer(\"b\", panic(\"a plan\"))"
+refused not-public "$book; _ = book.sign_off(\"a\", deferred.SignOff { done_at: book.totals, is_final: true }, none)"
+refused not-public "$book; book.withdraw_sign_off(\"a\", panic(\"a plan\"))"
 refused private-field "$book; book.totals.cycles = 0"
 refused private-field "$book; book.steps.clear()"
 refused private-field "$book; tracker.logbook = book"
