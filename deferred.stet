@@ -75,7 +75,7 @@ pub unique type Tracker { pub readonly logbook: Logbook, follow_ups: Map<Text, F
     @logbook.totals.day.day_number() - (old @logbook.totals).day.day_number() <= 180
   }
   // An action gets one try, so no call spends that without first finding that it has time.
-  claim every pub method {
+  claim every method {
     before run_action(_, _, _) { is_out_of_time returned false }
   }
   // That check waits, so a call that's accepted and fires nothing doesn't make it.
@@ -83,15 +83,15 @@ pub unique type Tracker { pub readonly logbook: Logbook, follow_ups: Map<Text, F
     if succeeds and run_action.calls.size == 0 { is_out_of_time never called }
   }
   // Work that's been done never grounds the tail or opens a work order.
-  claim every pub method except [withdraw_sign_off] {
+  claim every method except [withdraw_sign_off] {
     before call_action(crossing, _) { not (old @logbook).is_signed_off(crossing.step) }
   }
   // A withdrawal may run its step's action, but not until the sign-off is gone.
-  claim every pub method {
+  claim every method {
     before run_action(id, _, logbook) { not logbook.is_signed_off(id) }
   }
   // An ordinary action may take any time, so no urgent one is ever left waiting behind it.
-  claim every pub method {
+  claim every method {
     before call_action(crossing, _) { not crossing.holds_up_urgent_step(old @logbook) }
   }
 
@@ -379,18 +379,10 @@ pub fn Tracker.add_flight(edit self, flight: Flight) -> List<Firing>
       and (old @logbook).would_fire_any((old @logbook.totals).plus(flight)))
   claim if fails { identical(@logbook, old @logbook) }
   claim if succeeds { @logbook.totals.is_sum(old @logbook.totals, flight) }
-  claim @logbook.follows(old @logbook)
-  claim every id: Text {
-    run_action(id).calls.size == if (old @logbook).would_fire(id, @logbook.totals) { 1 } else { 0 }
-  }
-
+  claim fired_each_due_step_once(old @logbook, @logbook)
+  claim if succeeds { reports_in_firing_order(result, old @logbook, @logbook) }
   claim before call_action(crossing, _) {
     crossing.totals.is_sum(old @logbook.totals, flight) and crossing.is_due_in(old @logbook)
-  }
-
-  claim if succeeds { reports_each_action(result, @logbook) }
-  claim if succeeds {
-    is_in_order(result, (old @logbook).firing_order(@logbook.totals))
   }
 
   @move_to(@logbook.totals.plus(flight))
@@ -404,18 +396,10 @@ pub fn Tracker.advance_to(edit self, day: Date) -> List<Firing> fails OutOfTime 
 
   claim fails == (is_out_of_time returned true and (old @logbook).would_fire_any(after))
   claim if succeeds { @logbook.totals == after } else { identical(@logbook, old @logbook) }
-  claim @logbook.follows(old @logbook)
-  claim every id: Text {
-    run_action(id).calls.size == if (old @logbook).would_fire(id, @logbook.totals) { 1 } else { 0 }
-  }
-
+  claim fired_each_due_step_once(old @logbook, @logbook)
+  claim if succeeds { reports_in_firing_order(result, old @logbook, @logbook) }
   claim before call_action(crossing, _) {
     crossing.totals == after and crossing.is_due_in(old @logbook)
-  }
-
-  claim if succeeds { reports_each_action(result, @logbook) }
-  claim if succeeds {
-    is_in_order(result, (old @logbook).firing_order(@logbook.totals))
   }
 
   @move_to(@logbook.totals.as_of(day))
@@ -426,19 +410,10 @@ fn Tracker.move_to(edit self, totals: Totals) -> List<Firing> fails OutOfTime {
   proved require totals.is_at_least(@logbook.totals)
   claim fails == (is_out_of_time returned true and (old @logbook).would_fire_any(totals))
   claim if succeeds { @logbook.totals == totals } else { identical(@logbook, old @logbook) }
-  claim @logbook.follows(old @logbook)
-  claim every id: Text {
-    run_action(id).calls.size == if (old @logbook).would_fire(id, @logbook.totals) { 1 } else { 0 }
-  }
-
+  claim fired_each_due_step_once(old @logbook, @logbook)
+  claim if succeeds { reports_in_firing_order(result, old @logbook, @logbook) }
   claim before call_action(crossing, _) {
     crossing.totals == totals and crossing.is_due_in(old @logbook)
-  }
-
-  claim before call_action(crossing, _) { not crossing.holds_up_urgent_step(old @logbook) }
-  claim if succeeds { reports_each_action(result, @logbook) }
-  claim if succeeds {
-    is_in_order(result, (old @logbook).firing_order(@logbook.totals))
   }
 
   if not @logbook.would_fire_any(totals) {
@@ -448,64 +423,9 @@ fn Tracker.move_to(edit self, totals: Totals) -> List<Firing> fails OutOfTime {
 
   if is_out_of_time() { fail OutOfTime {} }
 
-  var firings = List<Firing>()
   fired = @logbook.move_to(totals)
-  for at, id in fired {
-    invariant @logbook.totals == totals and @logbook.follows(old @logbook)
-    invariant every other: Text {
-      @follow_ups.has(other)
-        == ((old @logbook).needs_action(other)
-          and ((old @logbook).repeats(other) or not fired[..at].has(other)))
-    }
-
-    invariant every other: Text {
-      run_action(other).calls.size == fired[..at].count(each => each == other)
-    }
-
-    invariant run_action.calls.size == at
-    invariant reports_each_action(firings, @logbook)
-    invariant firings.size == at
-      and every earlier in 0..at { firings[earlier].step == fired[earlier] }
-
-    // Without this, the proof that no earlier failure is lost takes a long search.
-    invariant every other, step in old @logbook.steps {
-      fired[..at].has(other) or @logbook.steps[other].failure == step.failure
-    }
-
-    // A step is listed once, so this one's action hasn't run yet.
-    prove fired.count(each => each == id) == 1 and not fired[..at].has(id)
-    prove (old @logbook).would_fire(id, totals)
-    prove (old @logbook.steps)[id].failure is none and @logbook.steps[id].failure is none
-
-    // The urgent steps come first, so by an ordinary one's turn they've all run.
-    prove every other: Text {
-      if not (old @logbook).is_urgent(id)
-          and (old @logbook).is_urgent(other)
-          and (old @logbook).would_fire(other, totals) {
-        fired[..at].has(other)
-      }
-    }
-
-    prove every other in fired[..at] { run_action(other) returned _ }
-    follow_up = @follow_ups.swap_remove(id) else panic("each waiting step has an action")
-    prove run_action.calls.size == at
-    firing = run_action(id, follow_up, edit @logbook)
-    prove run_action.calls.size == at + 1
-    prove run_action.calls[at].result == firing
-    firings.push(firing)
-
-    // The earlier firings are of other steps, so this action left their records alone.
-    prove every earlier in 0..at { run_action.calls[earlier].result == firings[earlier] }
-    prove every earlier in 0..at { firings[earlier].step != id }
-    prove every each in firings { each.is_recorded_in(@logbook) }
-
-    // Noting a failure is the only change, and saying so spares the prover a long search.
-    prove @logbook.steps[id].follows((old @logbook.steps)[id], totals)
-    if @logbook.step(id).needs_action() { @follow_ups[id] = follow_up }
-  }
-
-  prove every other: Text { fired.has(other) == (old @logbook).would_fire(other, totals) }
-  prove every other: Text { @follow_ups.has(other) == @logbook.needs_action(other) }
+  firings = run_stored_actions(fired, @follow_ups, edit @logbook)
+  drop_spent_actions(fired, @logbook, edit @follow_ups)
   proof logbook.flights_keep_repeats(old @logbook, @logbook)
   firings
 }
@@ -570,6 +490,37 @@ pub fn ground_tail(why: Str) -> FollowUp uses Grounding, tasks {
   }
 }
 
+// Runs the actions of these steps, which have just fired, in this order.
+fn run_stored_actions(
+  ids: [Text],
+  follow_ups: Map<Text, FollowUp>,
+  edit logbook: Logbook,
+) -> List<Firing> {
+  proved require every id in ids {
+    ids.count(each => each == id) == 1 and logbook.may_run_action(id)
+  }
+
+  claim has_run_in_order(ids, result, old logbook, logbook)
+  claim before call_action(crossing, _) {
+    any at, id in ids {
+      crossing.is_of(id, old logbook)
+        and every earlier in ids[..at] { run_action(earlier) returned _ }
+    }
+  }
+
+  var firings = List<Firing>()
+  for at, id in ids {
+    invariant has_run_in_order(ids[..at], firings, old logbook, logbook)
+
+    prove not ids[..at].has(id)  // A step is listed once, so its action hasn't run yet.
+
+    follow_up = follow_ups.get(id) else panic("each waiting step has an action")
+    firings.push(run_action(id, follow_up, edit logbook))
+  }
+
+  firings
+}
+
 // Gives a step its action, which runs now if this call has fired the step. It's kept only if it's
 // still to run, or to be handed on to a repeat.
 fn give_action(
@@ -581,23 +532,27 @@ fn give_action(
 ) -> Firing? {
   proved require logbook.steps.has(id) and if fires { logbook.may_run_action(id) }
 
-  firing = if fires { some(run_action(id, follow_up, edit logbook)) } else { none }
   if logbook.step(id).needs_action() { follow_ups[id] = follow_up }
-  firing
+  if fires { run_action(id, follow_up, edit logbook) } else { none }
+}
+
+// Drops the actions of these steps, apart from those that are to be handed on to a repeat.
+fn drop_spent_actions(ids: [Text], logbook: Logbook, edit follow_ups: Map<Text, FollowUp>) {
+  proved require every id in ids { logbook.steps.has(id) }
+  claim every id: Text {
+    follow_ups.has(id)
+      == ((old follow_ups).has(id) and (logbook.needs_action(id) or not ids.has(id)))
+  }
+
+  for id in ids {
+    if not logbook.step(id).needs_action() { follow_ups.swap_remove(id) }
+  }
 }
 
 fn run_action(id: Str, follow_up: FollowUp, edit logbook: Logbook) -> Firing {
   proved require logbook.may_run_action(id)
   claim call_action.calls.size == 1
-  claim before call_action(crossing, _) {
-    crossing == Crossing {
-      tail: old logbook.tail,
-      step: id,
-      thresholds: (old logbook.steps)[id].thresholds,
-      totals: old logbook.totals,
-    }
-  }
-
+  claim before call_action(crossing, _) { crossing.is_of(id, old logbook) }
   claim logbook.changed_only(id, old logbook)
     and logbook.steps[id].continues((old logbook.steps)[id])
   claim logbook.steps[id].sign_off is none
@@ -639,6 +594,18 @@ fn is_out_of_time() -> Bool {
 // This is apart from `is_out_of_time` so that claims can tell an action's check from its call's.
 fn can_send() -> Bool { not tasks.is_canceled() }
 
+// Whether this names the aircraft, its totals, this step and the thresholds that are in force for
+// it.
+spec fn Crossing.is_of(self, id: Str, logbook: Logbook) -> Bool {
+  logbook.steps.get(id) is some(step)
+    and self == Crossing {
+      tail: logbook.tail,
+      step: id,
+      thresholds: step.thresholds,
+      totals: logbook.totals,
+    }
+}
+
 // Whether this names the aircraft, a waiting step that its totals reach, and the thresholds that
 // are in force for that step.
 spec fn Crossing.is_due_in(self, logbook: Logbook) -> Bool {
@@ -671,4 +638,28 @@ spec fn reports_each_action(firings: [Firing], logbook: Logbook) -> Bool {
 
 spec fn is_in_order(firings: [Firing], ids: [Text]) -> Bool {
   firings.size == ids.size and every at, firing in firings { firing.step == ids[at] }
+}
+
+// Whether just the steps that `after`'s totals make due have fired, and one action has run for each
+// of those, and none for any other.
+spec fn fired_each_due_step_once(before: Logbook, after: Logbook) -> Bool {
+  after.follows(before) and every id: Text {
+    run_action(id).calls.size == if before.would_fire(id, after.totals) { 1 } else { 0 }
+  }
+}
+
+// Whether the urgent steps' actions ran and then the ordinary ones', and `firings` says how each
+// ended.
+spec fn reports_in_firing_order(firings: [Firing], before: Logbook, after: Logbook) -> Bool {
+  reports_each_action(firings, after) and is_in_order(firings, before.firing_order(after.totals))
+}
+
+// Whether just these steps' actions have run, in this order, and the logbook has only gained their
+// failures.
+spec fn has_run_in_order(ids: [Text], firings: [Firing], before: Logbook, after: Logbook) -> Bool {
+  reports_each_action(firings, after)
+    and is_in_order(firings, ids)
+    and (every id: Text { run_action(id).calls.size == ids.count(each => each == id) })
+    and (every id in ids { run_action(id) returned _ })
+    and after.differs_only_in_failures_of(ids, before)
 }

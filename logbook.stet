@@ -261,6 +261,7 @@ internal fn Logbook.move_to(edit self, totals: Totals) -> List<Text> {
   }
 
   claim result == (old self).firing_order(totals)
+  claim every id in result { @may_run_action(id) }
 
   // No urgent step comes after an ordinary one.
   claim every at in 0..result.size {
@@ -462,8 +463,12 @@ internal spec fn Logbook.may_run_action(self, id: Str) -> Bool {
     and step.sign_off is none
 }
 
-internal spec fn Logbook.repeats(self, id: Str) -> Bool {
-  @steps.get(id) is some(step) and step.repeat is not none
+// Whether this is `before`, apart from the failures of these steps.
+internal spec fn Logbook.differs_only_in_failures_of(self, ids: [Text], before: Logbook) -> Bool {
+  @tail == before.tail
+    and @totals == before.totals
+    and @follows(before)
+    and every id, step in before.steps { ids.has(id) or @steps[id].failure == step.failure }
 }
 
 internal spec fn Logbook.is_signed_off(self, id: Str) -> Bool {
