@@ -22,21 +22,12 @@ pub fn open_work_order(task: Str) -> FollowUp uses WorkOrders, tasks {
       == (WorkOrders.open never called
         or WorkOrders.open returned :not_opened("the work order was never sent"))
 
-    if not can_send() {
-      fail ActionFailed { reason: "the work order was never sent" }
-    }
-
-    match WorkOrders.open(crossing, task) {
-      :opened => {}
-      :not_opened(reason) => fail ActionFailed { reason }
-      :timed_out | :canceled | :malformed | :cut_short(_) => fail ActionFailed {
-        reason: "no clear answer, so the work order may or may not be open",
-      }
-    }
+    send(work_order_reasons, () => ask_to_open(crossing, task))
   }
 }
 
-// Returns an action that grounds the tail.
+// Returns an action that grounds the tail. Unlike a work order, it's still sent for 5 seconds after
+// its task has run out of time.
 pub fn ground_tail(why: Str) -> FollowUp uses Grounding, tasks {
   crossing => {
     claim Grounding.ground.calls.size == if can_send returned true { 1 } else { 0 }
@@ -47,17 +38,48 @@ pub fn ground_tail(why: Str) -> FollowUp uses Grounding, tasks {
         or Grounding.ground returned :not_grounded("the grounding was never sent"))
 
     // An earlier action may have used up the caller's deadline, and this one gets no second try.
-    answer = as_cleanup(() => {
-      if not can_send() { fail ActionFailed { reason: "the grounding was never sent" } }
-      Grounding.ground(crossing, why)
-    })
+    as_cleanup(() => send(grounding_reasons, () => ask_to_ground(crossing, why)))
+  }
+}
 
-    match answer {
-      :grounded => {}
-      :not_grounded(reason) => fail ActionFailed { reason }
-      :timed_out | :canceled | :malformed | :cut_short(_) => fail ActionFailed {
-        reason: "no clear answer, so the tail may or may not be grounded",
-      }
-    }
+type Answer = accepted | refused(reason: Text) | unclear
+
+// What an action fails with when the other system gave no reason.
+data Reasons { never_sent: Text, unclear: Text }
+
+const work_order_reasons = Reasons {
+  never_sent: "the work order was never sent",
+  unclear: "no clear answer, so the work order may or may not be open",
+}
+
+const grounding_reasons = Reasons {
+  never_sent: "the grounding was never sent",
+  unclear: "no clear answer, so the tail may or may not be grounded",
+}
+
+// Asks once, if there's time, and fails unless the other system says yes.
+fn send(reasons: Reasons, ask: fn() -> Answer) fails ActionFailed {
+  if not can_send() { fail ActionFailed { reason: reasons.never_sent } }
+
+  match ask() {
+    :accepted => {}
+    :refused(reason) => fail ActionFailed { reason }
+    :unclear => fail ActionFailed { reason: reasons.unclear }
+  }
+}
+
+fn ask_to_open(crossing: Crossing, task: Str) -> Answer {
+  match WorkOrders.open(crossing, task) {
+    :opened => :accepted
+    :not_opened(reason) => :refused(reason)
+    :timed_out | :canceled | :malformed | :cut_short(_) => :unclear
+  }
+}
+
+fn ask_to_ground(crossing: Crossing, why: Str) -> Answer {
+  match Grounding.ground(crossing, why) {
+    :grounded => :accepted
+    :not_grounded(reason) => :refused(reason)
+    :timed_out | :canceled | :malformed | :cut_short(_) => :unclear
   }
 }
