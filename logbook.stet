@@ -174,6 +174,18 @@ fn numbered(first_id: Str, number: Int) -> Text { "{first_id} #{number}" }
 // Plans a step without its sign-off, or fails with the first reason that there is to refuse that.
 // The step fires if the aircraft reached one of its thresholds while it was signed off.
 internal fn Logbook.plan_withdrawal(self, id: Str) -> Plan fails WithdrawRefusal {
+  claim match @refusal_to_withdraw(id) {
+    some(reason) => fails WithdrawRefusal(given) and given == reason
+    none => succeeds
+  }
+
+  claim if succeeds {
+    result.step.is_withdrawal_of(@steps[id], @totals)
+      and result.step.failure == @steps[id].failure
+      and result.fires == @steps[id].is_overdue_at(@totals)
+      and every other: Text { @is_next_step(other, id) == (result.removed_id == other) }
+  }
+
   removed_id = @check_withdrawal(id)
   var step = @steps[id]
   step.withdraw_sign_off()
@@ -396,8 +408,49 @@ internal spec fn Logbook.ids_without_next_step(self, id: Str) -> [Text] {
   @steps.keys().filter(other => not @is_next_step(other, id))
 }
 
+// Whether any other step that has changed or left is of this inspection, and nothing had happened
+// to it.
+internal spec fn Logbook.lost_only_untouched_repeats_of(self, id: Str, before: Logbook) -> Bool {
+  every other, step in before.steps {
+    other == id
+      or @steps.get(other) == step
+      or (before.steps.get(id) is some(own)
+        and step.first_id(other) == own.first_id(id)
+        and step.fired_at is none
+        and step.thresholds == step.original
+        and step.sign_off is none)
+  }
+}
+
+// The first reason in README.md's list that applies, apart from a lack of time.
+internal spec fn Logbook.refusal_to_withdraw(self, id: Str) -> WithdrawRefusal? {
+  step = @steps.get(id) else return :unknown_step
+  if step.sign_off is none { return :not_signed_off }
+
+  match @next_step(id) {
+    none if step.repeat is not none and step.sign_off?.is_final == false => :next_step_missing
+    some(next) if next.fired_at is not none => :next_step_fired
+    some(next) if next.thresholds != next.original => :next_step_extended
+    some(next) if next.sign_off is not none => if next.thresholds.is_ahead_of(@totals) {
+      :next_step_signed_off
+    } else {
+      :next_step_came_due
+    }
+    else => none
+  }
+}
+
+// The step that the sign-off of `id` deferred, if it's in the logbook.
+internal spec fn Logbook.next_step(self, id: Str) -> Step? {
+  claim every other, step in @steps {
+    if @is_next_step(other, id) { result == step }
+  }
+
+  @steps.get(try @steps.keys().first_where(other => @is_next_step(other, id)))
+}
+
 // Whether `next_id` is the step that the sign-off of `id` deferred.
-internal spec fn Logbook.is_next_step(self, next_id: Str, id: Str) -> Bool {
+spec fn Logbook.is_next_step(self, next_id: Str, id: Str) -> Bool {
   @steps.get(id) is some(step)
     and step.repeat is not none
     and step.sign_off is some(SignOff { done_at, is_final: false })

@@ -68,7 +68,7 @@ fn run_action(id: Str, follow_up: FollowUp, edit logbook: Logbook) -> Firing {
   claim before call_action(crossing, _) { crossing.is_of(id, old logbook) }
   claim logbook.changed_only(id, old logbook)
     and logbook.steps[id].continues((old logbook.steps)[id])
-  claim logbook.steps[id].sign_off is none
+  claim logbook.tail == old logbook.tail and logbook.steps[id].sign_off is none
   claim result.step == id and result.is_recorded_in(logbook)
   claim every call_action(_, _) returned _ { result.outcome == :done }
   claim every call_action(_, _) failed problem { result.outcome == :failed(problem.reason) }

@@ -214,71 +214,23 @@ pub fn Tracker.withdraw_sign_off(edit self, id: Str, take follow_up: FollowUp) -
   spec is_overdue = before.steps.get(id) is some(step) and step.is_overdue_at(before.totals)
 
   // The reason that a planner is given is the first that applies.
-  claim match before.steps.get(id) {
-    none => fails :unknown_step
-    some(step) => if step.sign_off is none {
-      fails :not_signed_off
-    } else if step.repeat is not none
-        and step.sign_off?.is_final == false
-        and not (any other: Text { before.is_next_step(other, id) }) {
-      fails :next_step_missing
-    } else if (any other, next in before.steps {
-      before.is_next_step(other, id) and next.fired_at is not none
-    }) {
-      fails :next_step_fired
-    } else if (any other, next in before.steps {
-      before.is_next_step(other, id) and next.thresholds != next.original
-    }) {
-      fails :next_step_extended
-    } else if (any other, next in before.steps {
-      before.is_next_step(other, id)
-        and next.sign_off is not none
-        and not next.thresholds.is_ahead_of(before.totals)
-    }) {
-      fails :next_step_came_due
-    } else if (any other, next in before.steps {
-      before.is_next_step(other, id) and next.sign_off is not none
-    }) {
-      fails :next_step_signed_off
-    } else if is_overdue and is_out_of_time returned true {
-      fails OutOfTime {}
-    } else {
-      succeeds
-    }
+  claim match before.refusal_to_withdraw(id) {
+    some(reason) => fails WithdrawRefusal(given) and given == reason
+    none => if is_overdue and is_out_of_time returned true { fails OutOfTime {} } else { succeeds }
   }
 
   // A planner is never told to withdraw another sign-off first if doing so would fire its step.
   claim if fails :next_step_signed_off {
-    every other, next in before.steps {
-      if before.is_next_step(other, id) { not next.is_overdue_at(before.totals) }
-    }
+    before.next_step(id) is some(next) and not next.is_overdue_at(before.totals)
   }
 
   claim if fails { identical(@logbook, before) }
   claim if succeeds { @logbook.is_withdrawn_from(before, id) }
   claim if succeeds { @logbook.steps.keys() == before.ids_without_next_step(id) }
-
-  // Whichever step leaves, it's of this inspection, and nothing that happened to it is lost.
   claim @logbook.totals == before.totals
-  claim every other, step in before.steps {
-    other == id
-      or @logbook.steps.get(other) == step
-      or (step.first_id(other) == before.steps[id].first_id(id)
-        and step.fired_at is none
-        and step.thresholds == step.original
-        and step.sign_off is none)
-  }
-
+  claim @logbook.lost_only_untouched_repeats_of(id, before)
   claim run_action.calls.size == if succeeds and is_overdue { 1 } else { 0 }
-  claim before call_action(crossing, _) {
-    crossing == Crossing {
-      tail: before.tail,
-      step: id,
-      thresholds: before.steps[id].thresholds,
-      totals: before.totals,
-    }
-  }
-
+  claim before call_action(crossing, _) { crossing.is_of(id, before) }
   claim if succeeds { (result is not none) == is_overdue }
   claim if succeeds {
     every run_action(_, _, _) returned firing {
