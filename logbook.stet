@@ -28,7 +28,7 @@ pub type Logbook {
   claim every _, step in @steps {
     if step.origin is some(origin) { @totals.is_at_least(origin.done_at) }
   }
-  claim every method except [withdraw_sign_off] { @continues(old self) }
+  claim every method except [withdraw_sign_off] { @keeps_history_of(old self) }
   // No repeat is forgotten or doubled. Testing this on each read would compare every pair of steps.
   claim every method {
     if (old self).keeps_each_repeat() { @keeps_each_repeat() }
@@ -182,7 +182,7 @@ internal fn Logbook.plan_withdrawal(self, id: Str) -> Plan fails WithdrawRefusal
   claim if succeeds {
     result.step.is_withdrawal_of(@steps[id], @totals)
       and result.step.failure == @steps[id].failure
-      and result.fires == @steps[id].is_overdue_at(@totals)
+      and result.fires == @steps[id].is_due_ignoring_sign_off(@totals)
       and every other: Text { @is_next_step(other, id) == (result.removed_id == other) }
   }
 
@@ -246,7 +246,7 @@ fn is_numbered_before(id: Str, other: Str) -> Bool {
 internal fn Logbook.withdraw_sign_off(edit self, id: Str, plan: Plan) {
   proved require @plan_withdrawal(id) returns plan
   claim @is_withdrawn_from(old self, id)
-  claim plan.fires == (old @steps)[id].is_overdue_at(@totals)
+  claim plan.fires == (old @steps)[id].is_due_ignoring_sign_off(@totals)
   claim @steps[id].failure == (old @steps)[id].failure
   claim @steps.keys() == (old self).ids_without_next_step(id)
 
@@ -266,10 +266,10 @@ internal fn Logbook.withdraw_sign_off(edit self, id: Str, plan: Plan) {
 internal fn Logbook.move_to(edit self, totals: Totals) -> List<Text> {
   proved require totals.is_at_least(@totals)
   claim @totals == totals
-  claim @follows(old self)
+  claim @is_advanced_from(old self)
   claim every id, step in old @steps { @steps[id].failure == step.failure }
   claim every id: Text {
-    result.count(each => each == id) == if (old self).would_fire(id, totals) { 1 } else { 0 }
+    result.count(each => each == id) == if (old self).is_due_at(id, totals) { 1 } else { 0 }
   }
 
   claim result == (old self).firing_order(totals)
@@ -287,7 +287,7 @@ internal fn Logbook.move_to(edit self, totals: Totals) -> List<Text> {
   for id, edit step in @steps {
     invariant every other: Text {
       urgent.count(each => each == other) + ordinary.count(each => each == other)
-        == if not _rest.has(other) and (old self).would_fire(other, @totals) { 1 } else { 0 }
+        == if not _rest.has(other) and (old self).is_due_at(other, @totals) { 1 } else { 0 }
     }
 
     if not step.fire_if_due(@totals) { continue }
@@ -304,13 +304,13 @@ internal fn Logbook.move_to(edit self, totals: Totals) -> List<Text> {
 internal fn Logbook.move_without_firing(edit self, totals: Totals) {
   proved require totals.is_at_least(@totals) and not @would_fire_any(totals)
   claim @totals == totals
-  claim @follows(old self)
+  claim @is_advanced_from(old self)
 
   @totals = totals
 }
 
 internal fn Logbook.would_fire_any(self, totals: Totals) -> Bool {
-  claim result == any id: Text { @would_fire(id, totals) }
+  claim result == any id: Text { @is_due_at(id, totals) }
 
   @steps.any((_, step) => step.would_fire(totals))
 }
@@ -482,12 +482,13 @@ internal spec fn Logbook.is_lowest_unused(self, id: Str, first_id: Str) -> Bool 
 }
 
 // Whether these are the steps that there were before, with just the ones that are now due fired.
-internal spec fn Logbook.follows(self, before: Logbook) -> Bool {
-  (every id: Text { @steps.has(id) == before.steps.has(id) })
-    and every id, step in before.steps { @steps.has(id) and @steps[id].follows(step, @totals) }
+internal spec fn Logbook.is_advanced_from(self, before: Logbook) -> Bool {
+  (every id: Text { @steps.has(id) == before.steps.has(id) }) and every id, step in before.steps {
+    @steps.has(id) and @steps[id].is_advance_of(step, @totals)
+  }
 }
 
-internal spec fn Logbook.would_fire(self, id: Str, totals: Totals) -> Bool {
+internal spec fn Logbook.is_due_at(self, id: Str, totals: Totals) -> Bool {
   @steps.get(id) is some(step) and step.is_due_at(totals)
 }
 
@@ -498,11 +499,11 @@ internal spec fn Logbook.firing_order(self, totals: Totals) -> [Text] {
 }
 
 spec fn Logbook.due_steps(self, totals: Totals, is_urgent: Bool) -> [Text] {
-  @steps.keys().filter(id => @would_fire(id, totals) and @is_urgent(id) == is_urgent)
+  @steps.keys().filter(id => @is_due_at(id, totals) and @is_urgent(id) == is_urgent)
 }
 
 // Whether the step isn't signed off, and is either waiting or repeating.
-internal spec fn Logbook.needs_action(self, id: Str) -> Bool {
+internal spec fn Logbook.must_keep_action(self, id: Str) -> Bool {
   @steps.get(id) is some(step)
     and step.sign_off is none
     and (step.fired_at is none or step.repeat is not none)
@@ -520,11 +521,11 @@ internal spec fn Logbook.may_run_action(self, id: Str) -> Bool {
 internal spec fn Logbook.differs_only_in_failures_of(self, ids: [Text], before: Logbook) -> Bool {
   @tail == before.tail
     and @totals == before.totals
-    and @follows(before)
+    and @is_advanced_from(before)
     and every id, step in before.steps { ids.has(id) or @steps[id].failure == step.failure }
 }
 
-internal spec fn Logbook.is_signed_off(self, id: Str) -> Bool {
+internal spec fn Logbook.has_sign_off(self, id: Str) -> Bool {
   @steps.get(id) is some(step) and step.sign_off is not none
 }
 
@@ -554,7 +555,7 @@ internal spec fn Logbook.keeps_each_repeat(self) -> Bool {
 
 // A flight changes nothing that says which step is an inspection's last.
 internal proof fn flights_keep_repeats(before: Logbook, after: Logbook) {
-  require after.follows(before)
+  require after.is_advanced_from(before)
   claim if before.keeps_each_repeat() { after.keeps_each_repeat() }
 
   prove every first_id: Text {
@@ -599,8 +600,8 @@ spec fn Logbook.is_last_of(self, first_id: Str, id: Str) -> Bool {
 
 // It's the same aircraft, no total has gone down, and no step, firing, failure, extension or
 // sign-off has been lost or changed.
-internal spec fn Logbook.continues(self, before: Logbook) -> Bool {
+internal spec fn Logbook.keeps_history_of(self, before: Logbook) -> Bool {
   @tail == before.tail
     and @totals.is_at_least(before.totals)
-    and every id, step in before.steps { @steps.has(id) and @steps[id].continues(step) }
+    and every id, step in before.steps { @steps.has(id) and @steps[id].keeps_history_of(step) }
 }

@@ -54,7 +54,7 @@ fn drop_spent_actions(ids: [Text], logbook: Logbook, edit follow_ups: Map<Text, 
   proved require every id in ids { logbook.steps.has(id) }
   claim every id: Text {
     follow_ups.has(id)
-      == ((old follow_ups).has(id) and (logbook.needs_action(id) or not ids.has(id)))
+      == ((old follow_ups).has(id) and (logbook.must_keep_action(id) or not ids.has(id)))
   }
 
   for id in ids {
@@ -67,7 +67,7 @@ fn run_action(id: Str, follow_up: FollowUp, edit logbook: Logbook) -> Firing {
   claim call_action.calls.size == 1
   claim before call_action(crossing, _) { crossing.is_of(id, old logbook) }
   claim logbook.changed_only(id, old logbook)
-    and logbook.steps[id].continues((old logbook.steps)[id])
+    and logbook.steps[id].keeps_history_of((old logbook.steps)[id])
   claim logbook.tail == old logbook.tail and logbook.steps[id].sign_off is none
   claim result.step == id and result.is_recorded_in(logbook)
   claim every call_action(_, _) returned _ { result.outcome == :done }

@@ -163,7 +163,7 @@ internal fn Step.would_fire(self, totals: Totals) -> Bool {
 // Marks the step as fired if it's due, and returns whether this call did so.
 internal fn Step.fire_if_due(edit self, totals: Totals) -> Bool {
   claim result == (old self).is_due_at(totals)
-  claim @follows(old self, totals) and @failure == old @failure
+  claim @is_advance_of(old self, totals) and @failure == old @failure
 
   if not @would_fire(totals) { return false }
   @fired_at = totals
@@ -200,12 +200,22 @@ internal fn Step.note_sign_off(edit self, sign_off: SignOff) {
 
 internal fn Step.withdraw_sign_off(edit self) { @sign_off = none }
 
+// The rest are the terms that claims use. They repeat some of the code above on purpose, so that a
+// slip there can't change them too.
+
+// What `would_fire` has to answer.
 internal spec fn Step.is_due_at(self, totals: Totals) -> Bool {
   @fired_at is none and @sign_off is none and not @thresholds.is_ahead_of(totals)
 }
 
-// Whether this is what `before` becomes when the aircraft reaches `totals`.
-internal spec fn Step.follows(self, before: Step, totals: Totals) -> Bool {
+// Whether it would be due if any sign-off were withdrawn.
+internal spec fn Step.is_due_ignoring_sign_off(self, totals: Totals) -> Bool {
+  @fired_at is none and not @thresholds.is_ahead_of(totals)
+}
+
+// Whether this is what `before` becomes when the aircraft advances to `totals`: fired if it's due
+// there.
+internal spec fn Step.is_advance_of(self, before: Step, totals: Totals) -> Bool {
   @has_same_terms(before)
     and @thresholds == before.thresholds
     and @sign_off == before.sign_off
@@ -245,16 +255,11 @@ internal spec fn Step.is_withdrawal_of(self, before: Step, totals: Totals) -> Bo
   @has_same_terms(before)
     and @thresholds == before.thresholds
     and @sign_off is none
-    and (if before.is_overdue_at(totals) {
+    and (if before.is_due_ignoring_sign_off(totals) {
       @fired_at == totals
     } else {
       @fired_at == before.fired_at and @failure == before.failure
     })
-}
-
-// Whether it hasn't fired though these totals reach a threshold, which only a sign-off allows.
-internal spec fn Step.is_overdue_at(self, totals: Totals) -> Bool {
-  @fired_at is none and not @thresholds.is_ahead_of(totals)
 }
 
 // Whether this is the step that's deferred when `before`, whose id is `before_id`, is signed off.
@@ -272,7 +277,7 @@ internal spec fn Step.is_repeat_of(self, before: Step, before_id: Str, done_at: 
 // What no change to a logbook but a withdrawal may undo: the terms that the step was deferred on, a
 // firing, a failure, an extension and a sign-off. A step that's signed off doesn't fire or move
 // either.
-internal spec fn Step.continues(self, before: Step) -> Bool {
+internal spec fn Step.keeps_history_of(self, before: Step) -> Bool {
   @has_same_terms(before)
     and (if before.fired_at is not none { @fired_at == before.fired_at })
     and (if before.failure is not none { @failure == before.failure })

@@ -7,8 +7,8 @@ part of deferred
 pub unique type Tracker { pub readonly logbook: Logbook, follow_ups: Map<Text, FollowUp> }
   // Every waiting step has an action, and so does one that's yet to hand it on to a repeat. No
   // other step has one left to run.
-  claim every id: Text { @follow_ups.has(id) == @logbook.needs_action(id) }
-  claim every method except [withdraw_sign_off] { @logbook.continues(old @logbook) }
+  claim every id: Text { @follow_ups.has(id) == @logbook.must_keep_action(id) }
+  claim every method except [withdraw_sign_off] { @logbook.keeps_history_of(old @logbook) }
   // Until a final sign-off, a repeating inspection has exactly one step that isn't signed off.
   claim every method {
     if (old @logbook).keeps_each_repeat() { @logbook.keeps_each_repeat() }
@@ -19,19 +19,19 @@ pub unique type Tracker { pub readonly logbook: Logbook, follow_ups: Map<Text, F
   }
   // An action gets one try, so no call spends that without first finding that it has time.
   claim every method {
-    before run_action(_, _, _) { is_out_of_time returned false }
+    before run_action(_, _, _) { yield_then_check_time returned _ }
   }
   // That check waits, so a call that's accepted and fires nothing doesn't make it.
   claim every method {
-    if succeeds and run_action.calls.size == 0 { is_out_of_time never called }
+    if succeeds and run_action.calls.size == 0 { yield_then_check_time never called }
   }
   // Work that's been done never grounds the tail or opens a work order.
   claim every method except [withdraw_sign_off] {
-    before call_action(crossing, _) { not (old @logbook).is_signed_off(crossing.step) }
+    before call_action(crossing, _) { not (old @logbook).has_sign_off(crossing.step) }
   }
   // A withdrawal may run its step's action, but not until the sign-off is gone.
   claim every method {
-    before run_action(id, _, logbook) { not logbook.is_signed_off(id) }
+    before run_action(id, _, logbook) { not logbook.has_sign_off(id) }
   }
   // An ordinary action may take any time, so no urgent one is ever left waiting behind it.
   claim every method {
@@ -81,7 +81,7 @@ pub fn Tracker.defer(
 
   claim fails == (not is_new or due == Thresholds {} or is_bad_repeat or (fails OutOfTime {}))
   claim (fails OutOfTime {})
-    == (is_new and is_overdue and not is_bad_repeat and is_out_of_time returned true)
+    == (is_new and is_overdue and not is_bad_repeat and yield_then_check_time failed _)
   claim (fails :bad_repeat) == (is_new and due != Thresholds {} and is_bad_repeat)
   claim (fails :duplicate_id) == (old @logbook.steps).has(id)
   claim if fails { identical(@logbook, old @logbook) }
@@ -106,7 +106,7 @@ pub fn Tracker.defer(
   }
 
   plan = @logbook.plan_defer(id, due, margin, is_urgent, repeat)
-  if plan.fires and is_out_of_time() { fail OutOfTime {} }
+  if plan.fires { yield_then_check_time() }
 
   @logbook.defer(id, plan)
   give_action(id, follow_up, plan.fires, edit @logbook, edit @follow_ups)
@@ -160,7 +160,7 @@ pub fn Tracker.sign_off(edit self, id: Str, done_at: Totals, is_final: Bool = fa
     } else if not is_final
         and step.repeat is some(intervals)
         and intervals.run_out(done_at, old @logbook.totals)
-        and is_out_of_time returned true {
+        and yield_then_check_time failed _ {
       fails OutOfTime {}
     } else {
       succeeds
@@ -195,7 +195,7 @@ pub fn Tracker.sign_off(edit self, id: Str, done_at: Totals, is_final: Bool = fa
   sign_off = SignOff { done_at, is_final }
   plan = @logbook.plan_sign_off(id, sign_off)
   fires = plan is some(next) and next.fires
-  if fires and is_out_of_time() { fail OutOfTime {} }
+  if fires { yield_then_check_time() }
 
   deferred_id = @logbook.sign_off(id, sign_off, plan)
   kept = @follow_ups.swap_remove(id)
@@ -211,17 +211,22 @@ pub fn Tracker.sign_off(edit self, id: Str, done_at: Totals, is_final: Bool = fa
 pub fn Tracker.withdraw_sign_off(edit self, id: Str, take follow_up: FollowUp) -> Firing?
     fails WithdrawRefusal | OutOfTime uses tasks {
   spec before = old @logbook
-  spec is_overdue = before.steps.get(id) is some(step) and step.is_overdue_at(before.totals)
+  spec is_overdue =
+    before.steps.get(id) is some(step) and step.is_due_ignoring_sign_off(before.totals)
 
   // The reason that a planner is given is the first that applies.
   claim match before.refusal_to_withdraw(id) {
     some(reason) => fails WithdrawRefusal(given) and given == reason
-    none => if is_overdue and is_out_of_time returned true { fails OutOfTime {} } else { succeeds }
+    none => if is_overdue and yield_then_check_time failed _ {
+      fails OutOfTime {}
+    } else {
+      succeeds
+    }
   }
 
   // A planner is never told to withdraw another sign-off first if doing so would fire its step.
   claim if fails :next_step_signed_off {
-    before.next_step(id) is some(next) and not next.is_overdue_at(before.totals)
+    before.next_step(id) is some(next) and not next.is_due_ignoring_sign_off(before.totals)
   }
 
   claim if fails { identical(@logbook, before) }
@@ -239,7 +244,7 @@ pub fn Tracker.withdraw_sign_off(edit self, id: Str, take follow_up: FollowUp) -
   }
 
   plan = @logbook.plan_withdrawal(id)
-  if plan.fires and is_out_of_time() { fail OutOfTime {} }
+  if plan.fires { yield_then_check_time() }
 
   @logbook.withdraw_sign_off(id, plan)
   if plan.removed_id is some(next_id) { @follow_ups.swap_remove(next_id) }
@@ -263,7 +268,7 @@ pub fn Tracker.add_flight(edit self, flight: Flight) -> List<Firing>
   claim (fails OutOfTime {})
     == (has_room
       and not is_too_far
-      and is_out_of_time returned true
+      and yield_then_check_time failed _
       and (old @logbook).would_fire_any((old @logbook.totals).plus(flight)))
   claim if fails { identical(@logbook, old @logbook) }
   claim if succeeds { @logbook.totals.is_sum(old @logbook.totals, flight) }
@@ -282,7 +287,7 @@ pub fn Tracker.advance_to(edit self, day: Date) -> List<Firing> fails OutOfTime 
   spec before = old @logbook.totals
   spec after = Totals { ..before, day: if before.day >= day { before.day } else { day } }
 
-  claim fails == (is_out_of_time returned true and (old @logbook).would_fire_any(after))
+  claim fails == (yield_then_check_time failed _ and (old @logbook).would_fire_any(after))
   claim if succeeds { @logbook.totals == after } else { identical(@logbook, old @logbook) }
   claim fired_each_due_step_once(old @logbook, @logbook)
   claim if succeeds { reports_in_firing_order(result, old @logbook, @logbook) }
@@ -296,7 +301,7 @@ pub fn Tracker.advance_to(edit self, day: Date) -> List<Firing> fails OutOfTime 
 // Takes the aircraft to these totals, and runs the action of each step that they make due.
 fn Tracker.move_to(edit self, totals: Totals) -> List<Firing> fails OutOfTime {
   proved require totals.is_at_least(@logbook.totals)
-  claim fails == (is_out_of_time returned true and (old @logbook).would_fire_any(totals))
+  claim fails == (yield_then_check_time failed _ and (old @logbook).would_fire_any(totals))
   claim if succeeds { @logbook.totals == totals } else { identical(@logbook, old @logbook) }
   claim fired_each_due_step_once(old @logbook, @logbook)
   claim if succeeds { reports_in_firing_order(result, old @logbook, @logbook) }
@@ -309,8 +314,7 @@ fn Tracker.move_to(edit self, totals: Totals) -> List<Firing> fails OutOfTime {
     return []
   }
 
-  if is_out_of_time() { fail OutOfTime {} }
-
+  yield_then_check_time()
   fired = @logbook.move_to(totals)
   firings = run_stored_actions(fired, @follow_ups, edit @logbook)
   drop_spent_actions(fired, @logbook, edit @follow_ups)

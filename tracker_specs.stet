@@ -18,7 +18,7 @@ spec fn Crossing.is_of(self, id: Str, logbook: Logbook) -> Bool {
 // are in force for that step.
 spec fn Crossing.is_due_in(self, logbook: Logbook) -> Bool {
   @tail == logbook.tail
-    and logbook.would_fire(@step, @totals)
+    and logbook.is_due_at(@step, @totals)
     and @thresholds == logbook.steps[@step].thresholds
 }
 
@@ -26,7 +26,7 @@ spec fn Crossing.is_due_in(self, logbook: Logbook) -> Bool {
 // end.
 spec fn Crossing.holds_up_urgent_step(self, logbook: Logbook) -> Bool {
   not logbook.is_urgent(@step) and any id: Text {
-    logbook.is_urgent(id) and logbook.would_fire(id, @totals) and not run_action(id) returned _
+    logbook.is_urgent(id) and logbook.is_due_at(id, @totals) and not run_action(id) returned _
   }
 }
 
@@ -51,8 +51,8 @@ spec fn is_in_order(firings: [Firing], ids: [Text]) -> Bool {
 // Whether just the steps that `after`'s totals make due have fired, and one action has run for each
 // of those, and none for any other.
 spec fn fired_each_due_step_once(before: Logbook, after: Logbook) -> Bool {
-  after.follows(before) and every id: Text {
-    run_action(id).calls.size == if before.would_fire(id, after.totals) { 1 } else { 0 }
+  after.is_advanced_from(before) and every id: Text {
+    run_action(id).calls.size == if before.is_due_at(id, after.totals) { 1 } else { 0 }
   }
 }
 
