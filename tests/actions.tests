@@ -3,6 +3,7 @@ import deferred {
 }
 import runs
 import ../helpers { date }
+import ./tracker_helpers { order_in_doubt }
 
 with deferred
 
@@ -39,8 +40,7 @@ test "a refusal's reason is reported" {
 
 test "a work order that gets no answer doesn't stop the grounding" {
   WorkOrders.open.answer_next(each(:timed_out, :malformed))
-  expect fire_both().map(firing => firing.outcome)
-    == [:failed("no clear answer, so the work order may or may not be open"), :done]
+  expect fire_both().map(firing => firing.outcome) == [order_in_doubt, :done]
   expect Grounding.grounded.size == 1
 }
 

@@ -9,38 +9,14 @@ import runs
 import sim
 import tasks
 import ../helpers { date, totals_at }
-
-// Records the requests that reach a system. A port's own `calls` also has those that never left.
-port Inbox {
-  receive(crossing: Crossing)
+import ./time_helpers { SlowSystem }
+import ./tracker_helpers {
+  Inbox, SilentInbox, deliver, grounding_in_doubt, grounding_unsent, order_in_doubt, order_unsent,
+  received,
 }
 
-shared type FakeInbox { received: List<Crossing> = [] }
-
-FakeInbox is Inbox {
-  fn receive(edit self, crossing: Crossing) { @received.push(crossing) }
-}
-
-// A system that takes two seconds to answer, and only refuses in a simulation.
-type SteadySystem {}
-
-SteadySystem is Grounding {
-  fn ground(self, crossing: Crossing, _why: Str) -> Grounding.ground {
-    Inbox.receive(crossing)
-    if sim.should_fail("ground") { return :not_grounded("unknown tail") }
-    if tasks.sleep(2s) is :woke { :grounded } else { :canceled }
-  }
-}
-
-SteadySystem is WorkOrders {
-  fn open(self, crossing: Crossing, _task: Str) -> WorkOrders.open {
-    Inbox.receive(crossing)
-    if sim.should_fail("open") { return :not_opened("no hangar") }
-    if tasks.sleep(2s) is :woke { :opened } else { :canceled }
-  }
-}
-
-with Inbox = FakeInbox {}, Grounding = SteadySystem {}, WorkOrders = SteadySystem {}
+with Inbox = SilentInbox {}
+with WorkOrders, Grounding = SlowSystem { work_time: 2s }
 
 const start = Totals { hours: 0, cycles: 0, day: date("2027-01-07") }
 const flight = Flight { hours: 1, cycles: 1, day: date("2027-01-08") }
@@ -70,7 +46,7 @@ test "a job that runs out of time partway through a fleet loses no grounding" {
 
   tasks.limit_waits(3s, () => log_flights(edit fleet))
   log_flights(edit fleet)
-  expect Inbox.received.map(crossing => crossing.tail) == tails
+  expect Inbox.receive.calls.map(call => call.args.crossing.tail) == tails
   expect fleet.all(logbook => logbook.failed_steps().is_empty())
 }
 
@@ -80,7 +56,7 @@ type Stop = deadline | cancel
 
 fn page(crossing: Crossing) {
   if tasks.sleep(1s) is not :woke { fail ActionFailed { reason: "no time" } }
-  Inbox.receive(crossing)
+  deliver(crossing)
 }
 
 fn follow_up(action: Action) -> FollowUp {
@@ -143,9 +119,9 @@ test "a call that begins too late uses up no step, and works when it's made agai
       expect not is_accepted(edit tracker, call, action, is_due: true)
     })
 
-    expect json.encode(tracker.logbook) == before and Inbox.received.is_empty()
+    expect json.encode(tracker.logbook) == before and received().is_empty()
     expect is_accepted(edit tracker, call, action, is_due: true)
-    expect Inbox.received.map(crossing => crossing.step) == ["step"]
+    expect received() == ["step"]
     expect tracker.logbook.failed_steps().is_empty()
   })
 }
@@ -163,14 +139,6 @@ test "a late call that makes no step due does what a timely one does" {
     expect json.encode(late.logbook) == json.encode(timely.logbook)
   })
 }
-
-const order_in_doubt: Outcome = :failed("no clear answer, so the work order may or may not be open")
-const order_unsent: Outcome = :failed("the work order was never sent")
-
-const grounding_in_doubt: Outcome =
-  :failed("no clear answer, so the tail may or may not be grounded")
-
-const grounding_unsent: Outcome = :failed("the grounding was never sent")
 
 // Makes the actions come due on one flight, whose task is stopped after `time`, and returns how
 // each ended. A step's id is its position. Another flight follows, which mustn't run any of them
@@ -194,8 +162,6 @@ fn fly_until(stop: Stop, time: Duration, actions: [Action]) -> List<Outcome> {
     firings.map(firing => firing.outcome)
   })
 }
-
-fn received() -> List<Text> { Inbox.received.map(crossing => crossing.step) }
 
 test "work orders whose turn comes after the time has run out were never sent" {
   sim.set_max_delay(0ms)

@@ -1,8 +1,8 @@
 // Sends a program the stop signal, on simulated time.
 
 import deferred {
-  Crossing, Flight, FollowUp, Grounding, Intervals, Logbook, OutOfTime, Thresholds, Totals, Tracker,
-  WorkOrders,
+  Crossing, Flight, FollowUp, Grounding, Intervals, Logbook, OutOfTime, Outcome, Thresholds, Totals,
+  Tracker, WorkOrders,
 }
 import io
 import json
@@ -12,27 +12,12 @@ import sockets
 import system { FakeDisk }
 import tasks
 import ../helpers { date, totals_at }
+import ./time_helpers { SlowSystem }
+import ./tracker_helpers { Inbox, SilentInbox, grounding_in_doubt }
 
-// A system that answers at once, except about a step whose id begins with "H".
-type FlakySystem {}
-
-fn answers(crossing: Crossing) -> Bool {
-  not crossing.step.starts_with("H") or tasks.sleep(forever) is :woke
-}
-
-FlakySystem is Grounding {
-  fn ground(self, crossing: Crossing, _why: Str) -> Grounding.ground {
-    if answers(crossing) { :grounded } else { :canceled }
-  }
-}
-
-FlakySystem is WorkOrders {
-  fn open(self, crossing: Crossing, _task: Str) -> WorkOrders.open {
-    if answers(crossing) { :opened } else { :canceled }
-  }
-}
-
-with Grounding = FlakySystem {}, WorkOrders = FlakySystem {}, Signals = sockets.FakeSignals.new()
+with Inbox = SilentInbox {}
+with WorkOrders, Grounding = SlowSystem { hangs_on: ["H"] }
+with Signals = sockets.FakeSignals.new()
 with Fs, Disk, FileInfo, FileControl = FakeDisk.new()
 
 const start = totals_at(1000, 500, "2027-01-07")
@@ -71,7 +56,7 @@ test "the logbook is saved after a stop, though a grounding hangs for its 5 more
   expect logbook.totals == totals_at(1001, 501, "2027-01-08")
   expect logbook.steps["G"].has_fired() and logbook.steps["H"].has_fired()
   expect logbook.failed_steps() == ["H"]
-  expect logbook.steps["H"].failure == "no clear answer, so the tail may or may not be grounded"
+  expect logbook.steps["H"].failure.map(Outcome.failed) == grounding_in_doubt
 }
 
 data Planned { is_grounding: Bool, is_urgent: Bool, hangs: Bool }
@@ -84,28 +69,35 @@ test "whenever a stop comes and whatever hangs, the call ends within 5 seconds a
   steps: List<Planned>,
 ) {
   sim.set_max_delay(0ms)
-  runs.keeping(() => {
-    var tracker = Tracker.new("N101", start)
-    for at, Planned { is_grounding, is_urgent, hangs } in steps {
-      action = if is_grounding {
-        deferred.ground_tail("Why")
-      } else {
-        deferred.open_work_order("Do")
+  var hangs_on = List<Text>()
+  for at, step in steps {
+    if step.hangs { hangs_on.push("{at}") }
+  }
+
+  with WorkOrders, Grounding = SlowSystem { hangs_on } {
+    runs.keeping(() => {
+      var tracker = Tracker.new("N101", start)
+      for at, Planned { is_grounding, is_urgent, .. } in steps {
+        action = if is_grounding {
+          deferred.ground_tail("Why")
+        } else {
+          deferred.open_work_order("Do")
+        }
+
+        _ = tracker.defer("{at}", due, action, is_urgent: is_urgent)
       }
 
-      _ = tracker.defer(if hangs { "H{at}" } else { "{at}" }, due, action, is_urgent: is_urgent)
-    }
+      (began, stop) = (Clock.monotonic(), 1s * stop_after + 500ms)
+      Signals.after(stop, :term)
+      until_stopped(() => {
+        expect tracker.add_flight(flight).size == steps.size
+        expect Clock.monotonic() - began <= stop + 5s
+        save(tracker.logbook, "logbook.json")
+      })
 
-    (began, stop) = (Clock.monotonic(), 1s * stop_after + 500ms)
-    Signals.after(stop, :term)
-    until_stopped(() => {
-      expect tracker.add_flight(flight).size == steps.size
-      expect Clock.monotonic() - began <= stop + 5s
-      save(tracker.logbook, "logbook.json")
+      expect json.encode(saved()) == json.encode(tracker.logbook)
     })
-
-    expect json.encode(saved()) == json.encode(tracker.logbook)
-  })
+  }
 }
 
 // Takes this long and never waits, so the task doesn't hear of a signal that comes meanwhile.

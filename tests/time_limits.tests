@@ -5,25 +5,10 @@ import runs
 import sim
 import tasks
 import ../helpers { date }
+import ./time_helpers { SlowSystem }
+import ./tracker_helpers { Inbox, SilentInbox, grounding_in_doubt, order_in_doubt, order_unsent }
 
-type SlowSystem { delay: Duration }
-
-SlowSystem is WorkOrders {
-  fn open(self, _crossing: Crossing, _task: Str) -> WorkOrders.open {
-    Sim.delay(@delay.ms())
-    :opened
-  }
-}
-
-SlowSystem is Grounding {
-  fn ground(self, _crossing: Crossing, _why: Str) -> Grounding.ground {
-    Sim.delay(@delay.ms())
-    :grounded
-  }
-}
-
-const no_order: Outcome = :failed("no clear answer, so the work order may or may not be open")
-const no_grounding: Outcome = :failed("no clear answer, so the tail may or may not be grounded")
+with Inbox = SilentInbox {}
 
 // Makes some work orders and then a grounding come due together. Returns how each ended, and how
 // long that took.
@@ -33,8 +18,8 @@ fn fire(
   grounding_delay: Duration,
 ) -> (List<Outcome>, Duration) {
   sim.set_max_delay(0ms)
-  with WorkOrders = SlowSystem { delay: orders_delay },
-      Grounding = SlowSystem { delay: grounding_delay } {
+  with WorkOrders = SlowSystem { answer_time: orders_delay },
+      Grounding = SlowSystem { answer_time: grounding_delay } {
     runs.keeping(() => {
       var tracker = Tracker.new("N101", Totals { hours: 0, cycles: 0, day: date("2027-01-07") })
       due = Thresholds { day: date("2027-02-01") }
@@ -58,19 +43,20 @@ test "an answer just inside 30 seconds counts" {
 
 test "a work-order system that hangs holds up an unmarked grounding for 30 seconds an order" {
   hang = each(30_001ms, 100h)
-  expect fire(1, hang, 0s) == ([no_order, :done], 30s)
-  expect fire(2, hang, 0s) == ([no_order, no_order, :done], 60s)
+  expect fire(1, hang, 0s) == ([order_in_doubt, :done], 30s)
+  expect fire(2, hang, 0s) == ([order_in_doubt, order_in_doubt, :done], 60s)
 }
 
 test "a grounding system that hangs is given up on after 30 seconds" {
-  expect fire(1, 0s, each(30_001ms, 100h)) == ([:done, no_grounding], 30s)
+  expect fire(1, 0s, each(30_001ms, 100h)) == ([:done, grounding_in_doubt], 30s)
 }
 
 test "a grounding is still sent when a work order has used up the caller's deadline" {
   expect tasks.limit_waits(10s, () => fire(2, 100h, 1s))
-    == ([no_order, :failed("the work order was never sent"), :done], 11s)
+    == ([order_in_doubt, order_unsent, :done], 11s)
 }
 
 test "a grounding that hangs keeps its caller 5 seconds past its deadline, and no longer" {
-  expect tasks.limit_waits(10s, () => fire(1, 100h, 100h)) == ([no_order, no_grounding], 15s)
+  expect tasks.limit_waits(10s, () => fire(1, 100h, 100h))
+    == ([order_in_doubt, grounding_in_doubt], 15s)
 }

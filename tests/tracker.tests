@@ -1,22 +1,9 @@
 import deferred { ActionFailed, Crossing, Firing, Flight, Grace, Thresholds, Totals, Tracker }
 import runs
 import ../helpers { date, totals_at }
-import ./tracker_helpers { fly_to }
+import ./tracker_helpers { Inbox, SilentInbox, deliver, fly_to, received }
 
-port Pager {
-  page(crossing: Crossing)
-}
-
-type SilentPager {}
-
-SilentPager is Pager {
-  fn page(self, _crossing: Crossing) {}
-}
-
-with Pager = SilentPager {}
-
-fn page(crossing: Crossing) { Pager.page(crossing) }
-fn paged() -> List<Text> { Pager.page.calls.map(call => call.args.crossing.step) }
+with Inbox = SilentInbox {}
 
 fn new_tracker() -> Tracker {
   Tracker.new("N101", Totals { hours: 0, cycles: 0, day: date("2027-01-07") })
@@ -36,7 +23,7 @@ test "an old aircraft's step counts from its lifetime totals" {
   runs.keeping(() => {
     day = date("2027-01-07")
     var tracker = Tracker.new("N101", Totals { hours: 90_000.5, cycles: 60_000, day })
-    expect tracker.defer("inspect", Thresholds { cycles: 60_002 }, page) is none
+    expect tracker.defer("inspect", Thresholds { cycles: 60_002 }, deliver) is none
     expect tracker.add_flight(Flight { hours: 1, cycles: 1, day }).is_empty()
     expect tracker.add_flight(Flight { hours: 1, cycles: 1, day }) == [done("inspect")]
     expect tracker.logbook.totals == Totals { hours: 90_002.5, cycles: 60_002, day }
@@ -47,17 +34,17 @@ test "an action runs at the first crossing, and never again" {
   runs.keeping(() => {
     var tracker = new_tracker()
     due = Thresholds { hours: 600, cycles: 400, day: date("2028-01-07") }
-    expect tracker.defer("inspect", due, page) is none
+    expect tracker.defer("inspect", due, deliver) is none
 
     day = date("2027-06-01")
     expect tracker.add_flight(Flight { hours: 599.9, cycles: 399, day }).is_empty()
-    expect paged().is_empty()
+    expect received().is_empty()
     expect tracker.add_flight(Flight { hours: 0.1, cycles: 0, day }) == [done("inspect")]
     expect tracker.add_flight(Flight { hours: 5, cycles: 5, day }).is_empty()
     expect tracker.advance_to(date("2030-01-01")).is_empty()
 
     totals = Totals { hours: 600, cycles: 399, day }
-    expect Pager.page.calls.map(call => call.args.crossing)
+    expect Inbox.receive.calls.map(call => call.args.crossing)
       == [Crossing { tail: "N101", step: "inspect", thresholds: due, totals }]
   })
 }
@@ -65,7 +52,7 @@ test "an action runs at the first crossing, and never again" {
 test "a parked aircraft's step fires on its date" {
   runs.keeping(() => {
     var tracker = new_tracker()
-    _ = tracker.defer("inspect", Thresholds { day: date("2027-02-01") }, page)
+    _ = tracker.defer("inspect", Thresholds { day: date("2027-02-01") }, deliver)
     expect tracker.advance_to(date("2027-01-31")).is_empty()
     expect tracker.advance_to(date("2027-02-01")) == [done("inspect")]
     expect tracker.advance_to(date("2027-01-01")).is_empty()
@@ -76,9 +63,9 @@ test "a parked aircraft's step fires on its date" {
 test "an overdue step's action runs as it's deferred" {
   runs.keeping(() => {
     var tracker = new_tracker()
-    expect tracker.defer("late", Thresholds { day: date("2027-01-07") }, page) == done("late")
+    expect tracker.defer("late", Thresholds { day: date("2027-01-07") }, deliver) == done("late")
     expect tracker.advance_to(date("2027-01-08")).is_empty()
-    expect paged() == ["late"]
+    expect received() == ["late"]
   })
 }
 
@@ -86,7 +73,7 @@ test "a refused step doesn't replace the stored action" {
   runs.keeping(() => {
     var tracker = new_tracker()
     due = Thresholds { day: date("2027-02-01") }
-    _ = tracker.defer("inspect", due, page)
+    _ = tracker.defer("inspect", due, deliver)
     expect tracker.defer("inspect", due, _ => panic("the wrong action ran")) fails :duplicate_id
     expect tracker.advance_to(date("2027-02-01")) == [done("inspect")]
   })
@@ -97,15 +84,15 @@ test "a failed action is reported, isn't run again, and doesn't hold up the next
     var tracker = new_tracker()
     due = Thresholds { day: date("2027-02-01") }
     _ = tracker.defer("first", due, crossing => {
-      page(crossing)
+      deliver(crossing)
       fail ActionFailed { reason: "no hangar" }
     })
 
-    _ = tracker.defer("second", due, page)
+    _ = tracker.defer("second", due, deliver)
     expect tracker.advance_to(date("2027-02-01"))
       == [Firing { step: "first", outcome: :failed("no hangar") }, done("second")]
     expect tracker.advance_to(date("2027-02-02")).is_empty()
-    expect paged() == ["first", "second"]
+    expect received() == ["first", "second"]
     expect tracker.logbook.failed_steps() == ["first"]
     expect tracker.logbook.steps["first"].failure == "no hangar"
   })
@@ -115,7 +102,7 @@ test "a flight that's refused changes nothing and runs nothing" {
   runs.keeping(() => {
     var tracker = new_tracker()
     day = date("2027-01-08")
-    _ = tracker.defer("inspect", Thresholds { hours: 10 }, page)
+    _ = tracker.defer("inspect", Thresholds { hours: 10 }, deliver)
     _ = tracker.add_flight(Flight { hours: 1, cycles: 1, day })
     expect tracker.add_flight(Flight {
       hours: 20,
@@ -124,7 +111,7 @@ test "a flight that's refused changes nothing and runs nothing" {
     }) fails deferred.OutOfRange {}
 
     expect tracker.logbook.totals == Totals { hours: 1, cycles: 1, day }
-    expect paged().is_empty()
+    expect received().is_empty()
   })
 }
 
@@ -132,19 +119,19 @@ test "an extended step fires at its new threshold, and can't be extended again" 
   runs.keeping(() => {
     var tracker = new_tracker()
     day = date("2027-01-08")
-    _ = tracker.defer("inspect", Thresholds { hours: 600 }, page, margin: Grace { hours: 60 })
+    _ = tracker.defer("inspect", Thresholds { hours: 600 }, deliver, margin: Grace { hours: 60 })
     tracker.extend("inspect", Grace { hours: 25 })
     expect tracker.extend("inspect", Grace { hours: 1 }) fails :already_extended
     expect tracker.add_flight(Flight { hours: 624.9, cycles: 1, day }).is_empty()
     expect tracker.add_flight(Flight { hours: 0.1, cycles: 1, day }) == [done("inspect")]
-    expect Pager.page.calls[0].args.crossing.thresholds == Thresholds { hours: 625 }
+    expect Inbox.receive.calls[0].args.crossing.thresholds == Thresholds { hours: 625 }
   })
 }
 
 test "only a known step with a margin can be extended" {
   runs.keeping(() => {
     var tracker = new_tracker()
-    _ = tracker.defer("inspect", Thresholds { hours: 600 }, page)
+    _ = tracker.defer("inspect", Thresholds { hours: 600 }, deliver)
     expect tracker.extend("inspect", Grace { hours: 0.1 }) fails :beyond_margin
     expect tracker.extend("other", Grace { hours: 0.1 }) fails :unknown_step
   })

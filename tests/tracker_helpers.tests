@@ -1,6 +1,33 @@
-import deferred { Flight, FollowUp, Logbook, Totals, Tracker }
+// Helpers for the tests that use a tracker as an importer would.
+
+import deferred { Crossing, Flight, FollowUp, Logbook, Outcome, Totals, Tracker }
 import json
 import tasks
+
+pub const order_in_doubt: Outcome =
+  :failed("no clear answer, so the work order may or may not be open")
+
+pub const order_unsent: Outcome = :failed("the work order was never sent")
+
+pub const grounding_in_doubt: Outcome =
+  :failed("no clear answer, so the tail may or may not be grounded")
+
+pub const grounding_unsent: Outcome = :failed("the grounding was never sent")
+
+// Records what reaches the outside world, and when. The `calls` of the package's ports also have
+// the requests that never left.
+pub port Inbox {
+  receive(crossing: Crossing, at: MonotonicTime)
+}
+
+pub data SilentInbox {}
+
+pub SilentInbox is Inbox {
+  fn receive(self, _crossing: Crossing, _at: MonotonicTime) {}
+}
+
+pub fn deliver(crossing: Crossing) { Inbox.receive(crossing, Clock.monotonic()) }
+pub fn received() -> List<Text> { Inbox.receive.calls.map(call => call.args.crossing.step) }
 
 // Flies to these totals, and returns the ids of the steps that fired.
 pub fn fly_to(edit tracker: Tracker, totals: Totals) -> List<Text> {

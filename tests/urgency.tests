@@ -9,39 +9,11 @@ import runs
 import sim
 import tasks
 import ../helpers { date }
+import ./time_helpers { SlowSystem }
+import ./tracker_helpers { Inbox, SilentInbox, deliver, order_in_doubt, received }
 
-// Records when each action reached the outside world.
-port Inbox {
-  receive(step: Str, at: MonotonicTime)
-}
-
-type SilentInbox {}
-
-SilentInbox is Inbox {
-  fn receive(self, _step: Str, _at: MonotonicTime) {}
-}
-
-fn receive(crossing: Crossing) { Inbox.receive(crossing.step, Clock.monotonic()) }
-fn received() -> List<Text> { Inbox.receive.calls.map(call => call.args.step) }
-
-// Its work orders hang, and its groundings don't.
-type Hangar {}
-
-Hangar is WorkOrders {
-  fn open(self, crossing: Crossing, _task: Str) -> WorkOrders.open {
-    receive(crossing)
-    if tasks.sleep(100h) is :woke { :opened } else { :canceled }
-  }
-}
-
-Hangar is Grounding {
-  fn ground(self, crossing: Crossing, _why: Str) -> Grounding.ground {
-    receive(crossing)
-    :grounded
-  }
-}
-
-with Inbox = SilentInbox {}, WorkOrders = Hangar {}, Grounding = Hangar {}
+with Inbox = SilentInbox {}
+with WorkOrders = SlowSystem { work_time: 100h }, Grounding = SlowSystem {}
 
 const start = Totals { hours: 0, cycles: 0, day: date("2027-01-07") }
 const flight = Flight { hours: 1, cycles: 1, day: start.day }
@@ -57,15 +29,14 @@ test "an urgent grounding doesn't wait for work orders that hang" {
 
     began = Clock.monotonic()
     firings = tracker.add_flight(flight)
-    expect Inbox.receive.calls.map(call => (call.args.step, call.args.at - began))
+    expect Inbox.receive.calls.map(call => (call.args.crossing.step, call.args.at - began))
       == [("G", 0s), ("A", 0s), ("B", 30s)]
     expect Clock.monotonic() - began == 60s
 
-    no_order = "no clear answer, so the work order may or may not be open"
     expect firings == [
       Firing { step: "G", outcome: :done },
-      Firing { step: "A", outcome: :failed(no_order) },
-      Firing { step: "B", outcome: :failed(no_order) },
+      Firing { step: "A", outcome: order_in_doubt },
+      Firing { step: "B", outcome: order_in_doubt },
     ]
   })
 }
@@ -86,7 +57,7 @@ test "an urgent grounding doesn't wait for an importer's own action" {
 
 fn failing_action(_id: Str) -> FollowUp {
   crossing => {
-    receive(crossing)
+    deliver(crossing)
     fail ActionFailed { reason: "no hangar" }
   }
 }
