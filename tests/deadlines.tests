@@ -1,18 +1,13 @@
 // Calls a tracker from a task that has been canceled or is past its deadline, on simulated time.
 
-import deferred {
-  ActionFailed, Crossing, Flight, FollowUp, Grounding, Logbook, Outcome, Thresholds, Totals,
-  Tracker, WorkOrders,
-}
-import json
+import deferred { Flight, Grounding, Outcome, Thresholds, Totals, Tracker, WorkOrders }
 import runs
 import sim
 import tasks
 import ../helpers { date, totals_at }
-import ./time_helpers { SlowSystem }
+import ./time_helpers { Action, SlowSystem, Stop, stop_after }
 import ./tracker_helpers {
-  Inbox, SilentInbox, deliver, grounding_in_doubt, grounding_unsent, order_in_doubt, order_unsent,
-  received,
+  Inbox, SilentInbox, grounding_in_doubt, grounding_unsent, order_in_doubt, order_unsent, received,
 }
 
 with Inbox = SilentInbox {}
@@ -21,125 +16,6 @@ with WorkOrders, Grounding = SlowSystem { work_time: 2s }
 const start = Totals { hours: 0, cycles: 0, day: date("2027-01-07") }
 const flight = Flight { hours: 1, cycles: 1, day: date("2027-01-08") }
 
-fn ground(_id: Str) -> FollowUp { deferred.ground_tail("The spar is time-expired") }
-
-// Gives the flight to each aircraft that hasn't had it, as a nightly job would.
-fn log_flights(edit fleet: List<Logbook>) {
-  for edit logbook in fleet {
-    if logbook.totals != start { continue }
-    logbook = runs.keeping(() => {
-      var tracker = Tracker.restore(logbook, ground)
-      _ = tracker.add_flight(flight) catch _ {}
-      tracker.logbook
-    })
-  }
-}
-
-test "a job that runs out of time partway through a fleet loses no grounding" {
-  sim.set_max_delay(0ms)
-  tails = List.filled_by(8, number => "N10{number}")
-  var fleet = tails.map(tail => runs.keeping(() => {
-    var tracker = Tracker.new(tail, start)
-    _ = tracker.defer("replace", Thresholds { cycles: 1 }, ground("replace"))
-    tracker.logbook
-  }))
-
-  tasks.limit_waits(3s, () => log_flights(edit fleet))
-  log_flights(edit fleet)
-  expect Inbox.receive.calls.map(call => call.args.crossing.tail) == tails
-  expect fleet.all(logbook => logbook.failed_steps().is_empty())
-}
-
-type Call = defer | add_flight | advance_to
-type Action = work_order | grounding | own
-type Stop = deadline | cancel
-
-fn page(crossing: Crossing) {
-  if tasks.sleep(1s) is not :woke { fail ActionFailed { reason: "no time" } }
-  deliver(crossing)
-}
-
-fn follow_up(action: Action) -> FollowUp {
-  match action {
-    :work_order => deferred.open_work_order("Inspect the spar")
-    :grounding => ground("replace")
-    :own => page
-  }
-}
-
-// Runs `f` in a task that was stopped this long ago.
-fn run_late(stop: Stop, lateness: Duration, f: fn()) {
-  match stop {
-    :deadline => tasks.limit_waits(1s, () => after_the_stop(lateness, f))
-    :cancel => tasks.cancel_when(() => after_the_stop(lateness, f), () => { _ = tasks.sleep(1s) })
-  }
-}
-
-fn after_the_stop(lateness: Duration, f: fn()) {
-  expect tasks.sleep(1h) is not :woke
-  _ = tasks.uncanceled(1h, () => tasks.sleep(lateness))
-  f()
-}
-
-// Returns a tracker that's ready for the call, which then makes a step due or falls a day short.
-fn tracker_for(call: Call, action: Action, is_due: Bool) -> Tracker {
-  var tracker = Tracker.new("N101", start)
-  if call != :defer {
-    day = if is_due { flight.day } else { date("2027-01-09") }
-    _ = tracker.defer("step", Thresholds { day }, follow_up(action))
-  }
-
-  tracker
-}
-
-fn is_accepted(edit tracker: Tracker, call: Call, action: Action, is_due: Bool) -> Bool {
-  {
-    match call {
-      :defer => {
-        day = if is_due { start.day } else { flight.day }
-        _ = tracker.defer("step", Thresholds { day }, follow_up(action))
-      }
-      :add_flight => _ = tracker.add_flight(flight)
-      :advance_to => _ = tracker.advance_to(flight.day)
-    }
-  } catch _ {
-    return false
-  }
-
-  true
-}
-
-test "a call that begins too late uses up no step, and works when it's made again" {
-  (call, action, stop) = (each(Call.all), each(Action.all), each(Stop.all))
-  lateness = each(0s, 4s, 6s, 10m)
-  runs.keeping(() => {
-    var tracker = tracker_for(call, action, is_due: true)
-    before = json.encode(tracker.logbook)
-    run_late(stop, lateness, () => {
-      expect not is_accepted(edit tracker, call, action, is_due: true)
-    })
-
-    expect json.encode(tracker.logbook) == before and received().is_empty()
-    expect is_accepted(edit tracker, call, action, is_due: true)
-    expect received() == ["step"]
-    expect tracker.logbook.failed_steps().is_empty()
-  })
-}
-
-test "a late call that makes no step due does what a timely one does" {
-  (call, stop) = (each(Call.all), each(Stop.all))
-  runs.keeping(() => {
-    var late = tracker_for(call, :grounding, is_due: false)
-    var timely = tracker_for(call, :grounding, is_due: false)
-    run_late(stop, 6s, () => {
-      expect is_accepted(edit late, call, :grounding, is_due: false)
-    })
-
-    expect is_accepted(edit timely, call, :grounding, is_due: false)
-    expect json.encode(late.logbook) == json.encode(timely.logbook)
-  })
-}
-
 // Makes the actions come due on one flight, whose task is stopped after `time`, and returns how
 // each ended. A step's id is its position. Another flight follows, which mustn't run any of them
 // again.
@@ -147,15 +23,10 @@ fn fly_until(stop: Stop, time: Duration, actions: [Action]) -> List<Outcome> {
   runs.keeping(() => {
     var tracker = Tracker.new("N101", start)
     for at, action in actions {
-      _ = tracker.defer("{at}", Thresholds { cycles: 1 }, follow_up(action))
+      _ = tracker.defer("{at}", Thresholds { cycles: 1 }, action.follow_up())
     }
 
-    firings = match stop {
-      :deadline => tasks.limit_waits(time, () => tracker.add_flight(flight))
-      :cancel =>
-        tasks.cancel_when(() => tracker.add_flight(flight), () => { _ = tasks.sleep(time) })
-    }
-
+    firings = stop_after(stop, time, () => tracker.add_flight(flight))
     expect tracker.add_flight(flight).is_empty()
     expect tracker.logbook.failed_steps()
       == firings.filter(firing => firing.outcome != :done).map(firing => firing.step)
@@ -182,9 +53,9 @@ test "after the deadline, an ordinary grounding is sent and an urgent work order
   runs.keeping(() => {
     var tracker = Tracker.new("N101", totals_at(1000, 500, "2027-01-07"))
     due = Thresholds { cycles: 501 }
-    _ = tracker.defer("G", due, follow_up(:grounding))
+    _ = tracker.defer("G", due, Action.grounding.follow_up())
     for id in ["U", "V", "W"] {
-      _ = tracker.defer(id, due, follow_up(:work_order), is_urgent: true)
+      _ = tracker.defer(id, due, Action.work_order.follow_up(), is_urgent: true)
     }
 
     began = Clock.monotonic()

@@ -7,7 +7,8 @@ import deferred {
 import json
 import runs
 import ../helpers { date, totals_at }
-import ./tracker_helpers { fly_to, restart, too_late }
+import ./time_helpers { too_late }
+import ./tracker_helpers { fly_to, restart }
 
 with deferred
 

@@ -1,5 +1,8 @@
-import deferred { Crossing, Grounding, WorkOrders }
+import deferred { ActionFailed, Crossing, FollowUp, Grounding, Logbook, WorkOrders }
+import io
+import json
 import sim
+import sockets
 import tasks
 import ./tracker_helpers { deliver }
 
@@ -34,4 +37,49 @@ fn SlowSystem.finishes(self, crossing: Crossing) -> Bool {
   if time > 0s and tasks.sleep(time) is not :woke { return false }
   if @answer_time > 0s { Sim.delay(@answer_time.ms()) }
   true
+}
+
+pub type Stop = deadline | cancel
+
+// Runs `f` in a task that's stopped after this long.
+pub fn stop_after<R, E>(stop: Stop, time: Duration, f: fn() -> R fails E) -> R fails E {
+  match stop {
+    :deadline => tasks.limit_waits(time, f)
+    :cancel => tasks.cancel_when(f, () => { _ = tasks.sleep(time) })
+  }
+}
+
+// Runs `f` in a task that was stopped `lateness` ago.
+pub fn too_late(stop: Stop = :deadline, lateness: Duration = 0s, f: fn()) {
+  stop_after(stop, 1s, () => {
+    expect tasks.sleep(1h) is not :woke
+    _ = tasks.uncanceled(1h, () => tasks.sleep(lateness))
+    f()
+  })
+}
+
+// These two are as README.md shows them.
+pub fn save(logbook: Logbook, file: Path) {
+  tasks.uncanceled(10s, () => io.save(file, json.encode(logbook)))
+}
+
+pub fn until_stopped<E>(work: fn() fails E) fails E {
+  _ = sockets.until_signal([:term, :int], 20s, work)
+}
+
+pub fn saved() -> Logbook { json.decode_saved<Logbook>(io.read_text("logbook.json")) }
+
+pub type Action = work_order | grounding | own
+
+pub fn Action.follow_up(self) -> FollowUp {
+  match self {
+    :work_order => deferred.open_work_order("Inspect")
+    :grounding => deferred.ground_tail("Time-expired")
+    :own => deliver_slowly
+  }
+}
+
+fn deliver_slowly(crossing: Crossing) {
+  if tasks.sleep(1s) is not :woke { fail ActionFailed { reason: "no time" } }
+  deliver(crossing)
 }

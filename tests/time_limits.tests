@@ -1,6 +1,6 @@
 // Runs the work-order and grounding actions against systems that are slow, on simulated time.
 
-import deferred { Crossing, Firing, Grounding, Outcome, Thresholds, Totals, Tracker, WorkOrders }
+import deferred { Grounding, Outcome, Thresholds, Totals, Tracker, WorkOrders }
 import runs
 import sim
 import tasks

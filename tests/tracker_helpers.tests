@@ -2,7 +2,6 @@
 
 import deferred { Crossing, Flight, FollowUp, Logbook, Outcome, Totals, Tracker }
 import json
-import tasks
 
 pub const order_in_doubt: Outcome =
   :failed("no clear answer, so the work order may or may not be open")
@@ -59,12 +58,4 @@ pub fn restart_with_steps(edit tracker: Tracker, ids: [Text], follow_up_for: fn(
   steps = ids.map(id => "{json.encode(id)}:{json.encode(logbook.steps[id])}").join(",")
   saved = "\{\"tail\":{tail},\"totals\":{totals},\"steps\":\{{steps}}}"
   tracker = Tracker.restore(json.decode_saved<Logbook>(saved), follow_up_for)
-}
-
-// Runs `f` in a task that's past its deadline.
-pub fn too_late(f: fn()) {
-  tasks.limit_waits(1s, () => {
-    expect tasks.sleep(1h) is not :woke
-    f()
-  })
 }

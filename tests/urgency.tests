@@ -1,8 +1,8 @@
 // Makes urgent and ordinary steps come due in one call, on simulated time.
 
 import deferred {
-  ActionFailed, Crossing, Firing, Flight, FollowUp, Grace, Grounding, Logbook, Thresholds, Totals,
-  Tracker, WorkOrders,
+  ActionFailed, Firing, Flight, FollowUp, Grace, Grounding, Logbook, Thresholds, Totals, Tracker,
+  WorkOrders,
 }
 import json
 import runs

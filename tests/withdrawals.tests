@@ -1,13 +1,13 @@
 // Withdraws sign-offs that were made by mistake.
 
 import deferred {
-  Firing, FollowUp, Grace, Grounding, Hours, Intervals, Logbook, OutOfTime, Thresholds, Tracker,
-  WorkOrders,
+  Firing, FollowUp, Grace, Grounding, Hours, Intervals, OutOfTime, Thresholds, Tracker, WorkOrders,
 }
 import json
 import runs
 import ../helpers { date, totals_at }
-import ./tracker_helpers { fly_to, restart, restart_with_steps, too_late }
+import ./time_helpers { too_late }
+import ./tracker_helpers { fly_to, restart, restart_with_steps }
 
 with deferred
 
