@@ -5,9 +5,12 @@ import deferred {
 import json
 import runs
 import ../helpers { date, totals_at }
-import ./tracker_helpers { fly_to, restart_with_steps }
+import ./tracker_helpers {
+  Inbox, SilentInbox, deliver, fly_to, received, restart, restart_with_steps, start,
+}
 
 with deferred
+with Inbox = SilentInbox {}
 
 // "failed" has fired and its action failed, and "extended" is urgent and still waiting.
 const saved = `{"tail":"N101","totals":{"hours":10.5,"cycles":4,"day":"2027-01-07"},"steps":{`
@@ -226,5 +229,36 @@ test "sign-offs that were saved before there were withdrawals can be withdrawn" 
     repeat = Intervals { hours: 20, calendar: :months(1) }
     _ = fresh.defer("A", Thresholds { cycles: 9 }, _ => {}, repeat: repeat)
     expect json.encode(tracker.logbook) == json.encode(fresh.logbook)
+  })
+}
+
+fn failing_action(_id: Str) -> FollowUp {
+  crossing => {
+    deliver(crossing)
+    fail ActionFailed { reason: "no hangar" }
+  }
+}
+
+test "the mark outlasts an extension and a restart, and doesn't reorder the failed steps" {
+  runs.keeping(() => {
+    var tracker = Tracker.new("N101", start)
+    for (id, day, is_urgent) in [
+      ("P", "2027-02-01", false),
+      ("U1", "2027-02-01", true),
+      ("W", "2027-02-01", false),
+      ("U2", "2027-01-31", true),
+    ] {
+      due = Thresholds { day: date(day) }
+      _ = tracker.defer(id, due, failing_action(id), Grace { days: 1 }, is_urgent)
+    }
+
+    tracker.extend("U2", Grace { days: 1 })
+    _ = restart(edit tracker, failing_action)
+
+    firings = tracker.advance_to(date("2027-02-01"))
+    expect received() == ["U1", "U2", "P", "W"]
+    expect firings.map(firing => firing.step) == ["U1", "U2", "P", "W"]
+    expect tracker.logbook.failed_steps() == ["P", "U1", "W", "U2"]
+    expect tracker.logbook.steps.map((_, step) => step.is_urgent) == [false, true, false, true]
   })
 }

@@ -1,5 +1,4 @@
-// Calls that begin after a deadline, a cancel or a signal has stopped their task, on simulated
-// time.
+// Calls that begin after a deadline, a cancel or a signal has stopped their task.
 
 import deferred {
   Flight, FollowUp, Grounding, Intervals, Logbook, OutOfTime, Thresholds, Totals, Tracker,
@@ -12,16 +11,14 @@ import sockets
 import system { FakeDisk }
 import tasks
 import ../helpers { date, totals_at }
-import ./time_helpers { Action, SlowSystem, Stop, save, saved, too_late, until_stopped }
-import ./tracker_helpers { Inbox, SilentInbox, received }
+import ./time_helpers {
+  Action, SlowSystem, Stop, flight, next_cycle, save, saved, too_late, until_stopped,
+}
+import ./tracker_helpers { Inbox, SilentInbox, received, start }
 
 with Inbox = SilentInbox {}, Signals = sockets.FakeSignals.new()
 with WorkOrders, Grounding = SlowSystem { work_time: 2s }
 with Fs, Disk, FileInfo, FileControl = FakeDisk.new()
-
-const start = totals_at(1000, 500, "2027-01-07")
-const flight = Flight { hours: 1, cycles: 1, day: date("2027-01-08") }
-const due = Thresholds { cycles: 501 }
 
 // Every call that can fire a step, and the step that `make` fires with it.
 table Call          | step: Str {
@@ -41,7 +38,7 @@ fn ready_tracker(action: Action = :work_order) -> Tracker {
   _ = tracker.defer("flown", Thresholds { cycles: 502, day: date("2027-01-09") }, follow_up)
   _ = tracker.defer("repeat", far_off, follow_up, repeat: Intervals { cycles: 100 })
   _ = tracker.defer("overdue", Thresholds { hours: 1001 }, follow_up)
-  _ = tracker.defer("early", due, follow_up)
+  _ = tracker.defer("early", next_cycle, follow_up)
   for id in ["overdue", "early"] { _ = tracker.sign_off(id, start) }
   _ = tracker.add_flight(Flight { hours: 1, cycles: 0, day: start.day })
   tracker
@@ -111,7 +108,7 @@ test "a job that runs out of time partway through a fleet loses no grounding" {
   tails = List.filled_by(8, number => "N10{number}")
   var fleet = tails.map(tail => runs.keeping(() => {
     var tracker = Tracker.new(tail, start)
-    _ = tracker.defer("replace", due, Action.grounding.follow_up())
+    _ = tracker.defer("replace", next_cycle, Action.grounding.follow_up())
     tracker.logbook
   }))
 
@@ -138,7 +135,7 @@ test "a stop during a long computation uses up no step in the flight that follow
   runs.keeping(() => {
     var tracker = Tracker.new("N101", start)
     for id in ["G", "V", "W"] {
-      _ = tracker.defer(id, due, follow_up(id), is_urgent: id == "G")
+      _ = tracker.defer(id, next_cycle, follow_up(id), is_urgent: id == "G")
     }
 
     before = json.encode(tracker.logbook)
@@ -196,7 +193,7 @@ test "any number of calls that fire nothing are accepted once the stop has been 
   after_unheard_signal(tracker => {
     expect tasks.sleep(1h) is :canceled
     for number in 0..1100 {
-      _ = tracker.defer("{number}", due, follow_up("W"))
+      _ = tracker.defer("{number}", next_cycle, follow_up("W"))
       make(edit tracker, :flight_by_cycles, fires: false)
       make(edit tracker, :advance_to, fires: false)
       make(edit tracker, :withdraw_sign_off, fires: false)

@@ -1,10 +1,25 @@
-import deferred { ActionFailed, Crossing, FollowUp, Grounding, Logbook, WorkOrders }
+// Helpers for the tests about time, which is simulated. Such a test goes in one of three files, by
+// when its task is stopped, whether that's by a deadline, a cancel or a signal:
+// - slow_actions.tests, if it never is.
+// - stop_before_call.tests, if that's before the call begins.
+// - stop_during_call.tests, if that's while the call's actions run.
+
+import deferred {
+  ActionFailed, Crossing, Flight, FollowUp, Grounding, Logbook, Outcome, Thresholds, Totals,
+  Tracker, WorkOrders,
+}
 import io
 import json
+import runs
 import sim
 import sockets
 import tasks
+import ../helpers { date }
 import ./tracker_helpers { deliver }
+
+// A flight from `start`, and a threshold that it just reaches.
+pub const flight = Flight { hours: 1, cycles: 1, day: date("2027-01-08") }
+pub const next_cycle = Thresholds { cycles: 501 }
 
 // Provides either port, and puts each request in the Inbox. It only refuses in a simulation.
 pub data SlowSystem {
@@ -82,4 +97,31 @@ pub fn Action.follow_up(self) -> FollowUp {
 fn deliver_slowly(crossing: Crossing) {
   if tasks.sleep(1s) is not :woke { fail ActionFailed { reason: "no time" } }
   deliver(crossing)
+}
+
+// Makes some work orders and then a grounding come due together. Returns how each ended, and how
+// long that took.
+pub fn fire_orders_then_grounding(
+  orders: Int,
+  orders_delay: Duration,
+  grounding_delay: Duration,
+) -> (List<Outcome>, Duration) {
+  sim.set_max_delay(0ms)
+  with WorkOrders = SlowSystem { answer_time: orders_delay },
+      Grounding = SlowSystem { answer_time: grounding_delay } {
+    runs.keeping(() => {
+      var tracker = Tracker.new("N101", Totals { hours: 0, cycles: 0, day: date("2027-01-07") })
+      due = Thresholds { day: date("2027-02-01") }
+      for number in 0..orders {
+        _ = tracker.defer("inspect {number}", due, deferred.open_work_order("Inspect the spar"))
+      }
+
+      _ = tracker.defer("replace", due, deferred.ground_tail("The spar is time-expired"))
+      began = Clock.monotonic()
+      firings = tracker.advance_to(date("2027-02-01"))
+      expect tracker.logbook.failed_steps()
+        == firings.filter(firing => firing.outcome != :done).map(firing => firing.step)
+      (firings.map(firing => firing.outcome), Clock.monotonic() - began)
+    })
+  }
 }

@@ -2,6 +2,9 @@
 
 import deferred { Crossing, Flight, FollowUp, Logbook, Outcome, Totals, Tracker }
 import json
+import ../helpers { totals_at }
+
+pub const start = totals_at(1000, 500, "2027-01-07")
 
 pub const order_in_doubt: Outcome =
   :failed("no clear answer, so the work order may or may not be open")

@@ -1,20 +1,25 @@
-// Calls a tracker from a task that has been canceled or is past its deadline, on simulated time.
+// Calls whose task is stopped while their actions run, by a deadline, a cancel or a signal.
 
-import deferred { Flight, Grounding, Outcome, Thresholds, Totals, Tracker, WorkOrders }
+import deferred { Grounding, Outcome, Tracker, WorkOrders }
+import json
 import runs
 import sim
+import sockets
+import system { FakeDisk }
 import tasks
-import ../helpers { date, totals_at }
-import ./time_helpers { Action, SlowSystem, Stop, stop_after }
+import ../helpers { totals_at }
+import ./time_helpers {
+  Action, SlowSystem, Stop, fire_orders_then_grounding, flight, next_cycle, save, saved, stop_after,
+  until_stopped,
+}
 import ./tracker_helpers {
   Inbox, SilentInbox, grounding_in_doubt, grounding_unsent, order_in_doubt, order_unsent, received,
+  start,
 }
 
-with Inbox = SilentInbox {}
+with Inbox = SilentInbox {}, Signals = sockets.FakeSignals.new()
 with WorkOrders, Grounding = SlowSystem { work_time: 2s }
-
-const start = Totals { hours: 0, cycles: 0, day: date("2027-01-07") }
-const flight = Flight { hours: 1, cycles: 1, day: date("2027-01-08") }
+with Fs, Disk, FileInfo, FileControl = FakeDisk.new()
 
 // Makes the actions come due on one flight, whose task is stopped after `time`, and returns how
 // each ended. A step's id is its position. Another flight follows, which mustn't run any of them
@@ -22,9 +27,7 @@ const flight = Flight { hours: 1, cycles: 1, day: date("2027-01-08") }
 fn fly_until(stop: Stop, time: Duration, actions: [Action]) -> List<Outcome> {
   runs.keeping(() => {
     var tracker = Tracker.new("N101", start)
-    for at, action in actions {
-      _ = tracker.defer("{at}", Thresholds { cycles: 1 }, action.follow_up())
-    }
+    for at, action in actions { _ = tracker.defer("{at}", next_cycle, action.follow_up()) }
 
     firings = stop_after(stop, time, () => tracker.add_flight(flight))
     expect tracker.add_flight(flight).is_empty()
@@ -48,14 +51,23 @@ test "groundings whose turn comes after their 5 more seconds were never sent" {
   expect received() == ["0", "1", "2", "3", "4"]
 }
 
+test "a grounding is still sent when a work order has used up the caller's deadline" {
+  expect tasks.limit_waits(10s, () => fire_orders_then_grounding(2, 100h, 1s))
+    == ([order_in_doubt, order_unsent, :done], 11s)
+}
+
+test "a grounding that hangs keeps its caller 5 seconds past its deadline, and no longer" {
+  expect tasks.limit_waits(10s, () => fire_orders_then_grounding(1, 100h, 100h))
+    == ([order_in_doubt, grounding_in_doubt], 15s)
+}
+
 test "after the deadline, an ordinary grounding is sent and an urgent work order isn't" {
   sim.set_max_delay(0ms)
   runs.keeping(() => {
-    var tracker = Tracker.new("N101", totals_at(1000, 500, "2027-01-07"))
-    due = Thresholds { cycles: 501 }
-    _ = tracker.defer("G", due, Action.grounding.follow_up())
+    var tracker = Tracker.new("N101", start)
+    _ = tracker.defer("G", next_cycle, Action.grounding.follow_up())
     for id in ["U", "V", "W"] {
-      _ = tracker.defer(id, due, Action.work_order.follow_up(), is_urgent: true)
+      _ = tracker.defer(id, next_cycle, Action.work_order.follow_up(), is_urgent: true)
     }
 
     began = Clock.monotonic()
@@ -108,5 +120,72 @@ test "whatever fails, a request that's called never sent doesn't arrive, even la
   ]
   for at, outcome in simulate(() => fly_until(stop, time, actions)) {
     if outcome == order_unsent or outcome == grounding_unsent { expect not received().has("{at}") }
+  }
+}
+
+test "the logbook is saved after a stop, though a grounding hangs for its 5 more seconds" {
+  sim.set_max_delay(0ms)
+  with Grounding = SlowSystem { hangs_on: ["H"] } {
+    runs.keeping(() => {
+      var tracker = Tracker.new("N101", start)
+      for id in ["G", "H"] {
+        _ = tracker.defer(id, next_cycle, deferred.ground_tail("Time-expired"), is_urgent: true)
+      }
+
+      began = Clock.monotonic()
+      Signals.after(1s, :term)
+      until_stopped(() => {
+        _ = tracker.add_flight(flight)
+        expect Clock.monotonic() - began == 6s
+        save(tracker.logbook, "logbook.json")
+      })
+    })
+  }
+
+  logbook = saved()
+  expect logbook.totals == totals_at(1001, 501, "2027-01-08")
+  expect logbook.steps["G"].has_fired() and logbook.steps["H"].has_fired()
+  expect logbook.failed_steps() == ["H"]
+  expect logbook.steps["H"].failure.map(Outcome.failed) == grounding_in_doubt
+}
+
+data Planned { is_grounding: Bool, is_urgent: Bool, hangs: Bool }
+
+// Up to more than a port's 30 seconds, so a stop may come during any of several requests.
+type Seconds = Int where 0 <= it <= 70
+
+test "whenever a stop comes and whatever hangs, the call ends within 5 seconds and is saved" (
+  seconds: Seconds,
+  steps: List<Planned>,
+) {
+  sim.set_max_delay(0ms)
+  var hangs_on = List<Text>()
+  for at, step in steps {
+    if step.hangs { hangs_on.push("{at}") }
+  }
+
+  with WorkOrders, Grounding = SlowSystem { hangs_on } {
+    runs.keeping(() => {
+      var tracker = Tracker.new("N101", start)
+      for at, Planned { is_grounding, is_urgent, .. } in steps {
+        action = if is_grounding {
+          deferred.ground_tail("Why")
+        } else {
+          deferred.open_work_order("Do")
+        }
+
+        _ = tracker.defer("{at}", next_cycle, action, is_urgent: is_urgent)
+      }
+
+      (began, stop) = (Clock.monotonic(), 1s * seconds + 500ms)
+      Signals.after(stop, :term)
+      until_stopped(() => {
+        expect tracker.add_flight(flight).size == steps.size
+        expect Clock.monotonic() - began <= stop + 5s
+        save(tracker.logbook, "logbook.json")
+      })
+
+      expect json.encode(saved()) == json.encode(tracker.logbook)
+    })
   }
 }
