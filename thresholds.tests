@@ -1,23 +1,19 @@
-import ./helpers { date }
-
-fn totals_on(day: Str, hours: Hours = 0, cycles: Cycles = 0) -> Totals {
-  Totals { hours, cycles, day: date(day) }
-}
+import ./helpers { date, totals_at }
 
 test "any one threshold is crossed as soon as it's reached" {
   due = Thresholds { hours: 600, cycles: 400, day: date("2028-01-07") }
-  expect not due.is_crossed_by(totals_on("2028-01-06", hours: 599.9, cycles: 399))
-  expect due.is_crossed_by(totals_on("2028-01-06", hours: 600, cycles: 399))
-  expect due.is_crossed_by(totals_on("2028-01-06", hours: 599.9, cycles: 400))
-  expect due.is_crossed_by(totals_on("2028-01-07", hours: 599.9, cycles: 399))
+  expect not due.is_crossed_by(totals_at(599.9, 399, "2028-01-06"))
+  expect due.is_crossed_by(totals_at(600, 399, "2028-01-06"))
+  expect due.is_crossed_by(totals_at(599.9, 400, "2028-01-06"))
+  expect due.is_crossed_by(totals_at(599.9, 399, "2028-01-07"))
 }
 
 test "a threshold that's left out is never crossed" {
-  expect not Thresholds { cycles: 400 }.is_crossed_by(totals_on("9999-12-31", hours: 1_000_000))
+  expect not Thresholds { cycles: 400 }.is_crossed_by(totals_at(1_000_000, 0, "9999-12-31"))
 }
 
 test "intervals count from the first action" {
-  first_action = totals_on("2027-01-07", hours: 12_000.5, cycles: 8000)
+  first_action = totals_at(12_000.5, 8000, "2027-01-07")
   expect Thresholds.after(first_action, hours: 600, cycles: 400, calendar: :months(12))
     == Thresholds { hours: 12_600.5, cycles: 8400, day: date("2028-01-07") }
   expect Thresholds.after(first_action, calendar: :days(90))
@@ -25,7 +21,7 @@ test "intervals count from the first action" {
 }
 
 test "each interval becomes its threshold, whichever others are given" {
-  first_action = totals_on("2027-01-07", hours: 12_000.5, cycles: 8000)
+  first_action = totals_at(12_000.5, 8000, "2027-01-07")
   (hours, due_hours): (Hours?, Hours?) = each((none, none), (0, 12_000.5), (600, 12_600.5))
   (cycles, due_cycles): (Cycles?, Cycles?) = each((none, none), (0, 8000), (400, 8400))
   (calendar, due_day): (CalendarTime?, Date?) = each(
@@ -41,12 +37,14 @@ test "each interval becomes its threshold, whichever others are given" {
 }
 
 test "months that end in a short one end on its last day" {
-  expect Thresholds.after(totals_on("2028-02-29"), calendar: :months(12)).day == date("2029-02-28")
-  expect Thresholds.after(totals_on("2027-08-31"), calendar: :months(6)).day == date("2028-02-29")
+  expect Thresholds.after(totals_at(0, 0, "2028-02-29"), calendar: :months(12)).day
+    == date("2029-02-28")
+  expect Thresholds.after(totals_at(0, 0, "2027-08-31"), calendar: :months(6)).day
+    == date("2028-02-29")
 }
 
 test "an interval that wouldn't fit is refused" {
-  first_action = totals_on("9999-12-31", hours: 1, cycles: 1)
+  first_action = totals_at(1, 1, "9999-12-31")
   most = Int.max_value()
   expect Thresholds.after(first_action, hours: Hours.units(most)) fails OutOfRange {}
   expect Thresholds.after(first_action, cycles: most) fails OutOfRange {}
@@ -57,7 +55,7 @@ test "an interval that wouldn't fit is refused" {
 }
 
 test "an interval may end on the last hour, cycle and day that fit" {
-  first_action = totals_on("9999-10-31", hours: 0.1, cycles: 1)
+  first_action = totals_at(0.1, 1, "9999-10-31")
   most = Int.max_value()
   expect Thresholds.after(
     first_action,

@@ -3,7 +3,7 @@ import deferred {
 }
 import runs
 import ../helpers { date }
-import ./tracker_helpers { order_in_doubt }
+import ./tracker_helpers { expect_failures_listed, order_in_doubt }
 
 with deferred
 
@@ -16,8 +16,7 @@ fn fire_both() -> List<Firing> {
     _ = tracker.defer("replace", due, deferred.ground_tail("The spar is time-expired"))
     firings = tracker.advance_to(date("2027-02-01"))
     expect tracker.advance_to(date("2027-02-02")).is_empty()
-    expect tracker.logbook.failed_steps()
-      == firings.filter(firing => firing.outcome != :done).map(firing => firing.step)
+    expect_failures_listed(tracker.logbook, firings)
     firings
   })
 }

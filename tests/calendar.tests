@@ -7,6 +7,7 @@ import json
 import runs
 import tasks
 import ../helpers { date }
+import ./tracker_helpers { ground }
 
 with deferred
 
@@ -18,7 +19,7 @@ test "a flight with a mistyped year is refused, and the aircraft carries on" {
   runs.keeping(() => {
     var tracker = Tracker.new("N101", start)
     due = Thresholds { day: date("2027-07-07") }
-    _ = tracker.defer("replace", due, deferred.ground_tail("Time-expired"))
+    _ = tracker.defer("replace", due, ground())
     before = json.encode(tracker.logbook)
     for day in ["2072-01-08", "2028-01-08", "2027-07-07"] {
       expect tracker.add_flight(flight_on(day)) fails TooFarAhead {
@@ -79,7 +80,7 @@ test "the limit counts leap days, and holds at both ends of the calendar" {
 test "of several refusals, out of range comes first, then the date, and then out of time" {
   runs.keeping(() => {
     var tracker = Tracker.new("N101", Totals { ..start, cycles: 1 })
-    _ = tracker.defer("replace", Thresholds { cycles: 2 }, deferred.ground_tail("Time-expired"))
+    _ = tracker.defer("replace", Thresholds { cycles: 2 }, ground())
     mistyped = flight_on("2072-01-08")
     tasks.limit_waits(0s, () => {
       expect tracker.add_flight(Flight { ..mistyped, cycles: Int.max_value() }) fails OutOfRange {}

@@ -1,12 +1,12 @@
 // Crashes before a save, with a provider that ignores duplicates as README.md says.
 
 import deferred {
-  Crossing, Flight, FollowUp, Grace, Grounding, Intervals, Logbook, Thresholds, Totals, Tracker,
+  Crossing, Flight, Grace, Grounding, Intervals, Logbook, Thresholds, Totals, Tracker,
 }
 import json
 import runs
 import ../helpers { totals_at }
-import ./tracker_helpers { fly_to }
+import ./tracker_helpers { fly_to, ground, start }
 
 fn is_duplicate(crossing: Crossing, earlier: Crossing) -> Bool {
   crossing.tail == earlier.tail
@@ -25,21 +25,20 @@ CarefulGrounding is Grounding {
 
 with Grounding = CarefulGrounding {}
 
-fn ground() -> FollowUp { deferred.ground_tail("Time-expired") }
-
 fn acted_on() -> List<(Text, Thresholds)> {
   Grounding.acted_on.map(crossing => (crossing.step, crossing.thresholds))
 }
 
 // "A" is due at 1600 hours and every 600 after its work, and the aircraft is at 1510.
 fn new_tracker(tail: Str = "N101") -> Tracker {
-  var tracker = Tracker.new(tail, totals_at(1000, 500, "2027-01-07"))
+  var tracker = Tracker.new(tail, start)
   (due, repeat) = (Thresholds { hours: 1600 }, Intervals { hours: 600 })
   _ = tracker.defer("A", due, ground(), Grace { hours: 60 }, is_urgent: true, repeat: repeat)
   expect fly_to(edit tracker, totals_at(1510, 700, "2027-04-01")).is_empty()
   tracker
 }
 
+// Unlike `restart`, this goes back to an earlier save.
 fn restore(saved: Str) -> Tracker {
   Tracker.restore(json.decode_saved<Logbook>(saved), _ => ground())
 }

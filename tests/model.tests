@@ -4,9 +4,9 @@ import deferred {
   ActionFailed, Crossing, Firing, Flight, Grace, Hours, Intervals, Logbook, Thresholds, Totals,
   Tracker, WithdrawRefusal,
 }
-import json
 import runs
 import time { Date }
+import ./tracker_helpers { restart }
 
 // Few ids and small amounts, so that calls often meet the same step and land on a threshold.
 table Id | text: Str {
@@ -283,7 +283,8 @@ fn withdraw(edit tracker: Tracker, id: Str, action_id: Id) -> List<Firing>? {
   if firing is some(fired) { [fired] } else { [] }
 }
 
-// Returns what the call fired, or none if it was refused. A restart adds the ids that it asks for.
+// Returns what the call fired, or none if it was refused. `asked` gets the ids that a restart asks
+// for.
 fn apply(edit tracker: Tracker, call: Call, edit asked: List<Text>) -> List<Firing>? {
   match call {
     :defer(id, due, margin, is_urgent, gaps) => {
@@ -327,11 +328,7 @@ fn apply(edit tracker: Tracker, call: Call, edit asked: List<Text>) -> List<Firi
     :advance(day) => tracker.advance_to(day_of(day))
     :advance_far(day) => tracker.advance_to(day_of(day))
     :restart => {
-      tracker = Tracker.restore(json.decode_saved<Logbook>(json.encode(tracker.logbook)), id => {
-        asked.push(id)
-        action(id)
-      })
-
+      asked = restart(edit tracker, action)
       []
     }
   }

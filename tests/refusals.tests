@@ -6,13 +6,13 @@ import deferred {
 }
 import runs
 import ../helpers { totals_at }
-import ./tracker_helpers { fly_to }
+import ./tracker_helpers { fly_to, inspect, start }
 
 test "an extension is refused with the first reason that applies" with deferred {
   runs.keeping(() => {
-    var tracker = Tracker.new("N101", totals_at(1000, 500, "2027-01-07"))
+    var tracker = Tracker.new("N101", start)
     margin = Grace { cycles: 5 }
-    _ = tracker.defer("A", Thresholds { cycles: 510 }, deferred.open_work_order("Inspect"), margin)
+    _ = tracker.defer("A", Thresholds { cycles: 510 }, inspect(), margin)
     expect tracker.extend("A", Grace { hours: 0.1, cycles: 5 }) fails :beyond_margin
 
     // This one would move nothing, too.

@@ -1,20 +1,17 @@
 // Defers steps that repeat, and signs them off.
 
 import deferred {
-  ActionFailed, Firing, Flight, FollowUp, Grace, Intervals, Logbook, NextStep, OpenedOrder,
-  OutOfTime, Thresholds, Tracker, WorkOrders,
+  Firing, Flight, Grace, Intervals, Logbook, NextStep, OpenedOrder, OutOfTime, Thresholds, Tracker,
+  WorkOrders,
 }
 import json
 import runs
 import ../helpers { date, totals_at }
 import ./time_helpers { too_late }
-import ./tracker_helpers { fly_to, restart }
+import ./tracker_helpers { Inbox, SilentInbox, failing_action, fly_to, inspect, restart, start }
 
 with deferred
-
-const start = totals_at(1000, 500, "2027-01-07")
-
-fn inspect() -> FollowUp { deferred.open_work_order("Inspect the spar") }
+with Inbox = SilentInbox {}
 
 fn waiting(id: Str) -> NextStep { NextStep { id, outcome: none } }
 
@@ -80,12 +77,9 @@ test "the next step counts from the sign-off, and has its own extension" {
     expect fly_to(edit tracker, totals_at(2269.9, 1100, "2027-10-01")).is_empty()
     expect WorkOrders.opened.is_empty()
     expect fly_to(edit tracker, totals_at(2270, 1100, "2027-10-01")) == ["A #2"]
-    expect WorkOrders.opened
-      == [OpenedOrder { tail: "N101", step: "A #2", task: "Inspect the spar" }]
+    expect WorkOrders.opened == [OpenedOrder { tail: "N101", step: "A #2", task: "Inspect" }]
   })
 }
-
-fn failing_action(_id: Str) -> FollowUp { _ => fail ActionFailed { reason: "no hangar" } }
 
 test "a step whose action failed repeats once it's signed off, across restarts" {
   runs.keeping(() => {

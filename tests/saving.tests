@@ -6,7 +6,8 @@ import json
 import runs
 import ../helpers { date, totals_at }
 import ./tracker_helpers {
-  Inbox, SilentInbox, deliver, fly_to, received, restart, restart_with_steps, start,
+  Inbox, SilentInbox, action_for, failing_action, fly_to, inspect, received, restart,
+  restart_with_steps, start,
 }
 
 with deferred
@@ -23,11 +24,10 @@ const saved = `{"tail":"N101","totals":{"hours":10.5,"cycles":4,"day":"2027-01-0
 test "a logbook is saved as JSON" {
   runs.keeping(() => {
     var tracker = Tracker.new("N101", Totals { hours: 10.5, cycles: 4, day: date("2027-01-07") })
-    inspect = deferred.open_work_order("Inspect")
     WorkOrders.open.answer_next(:not_opened("no hangar"))
-    _ = tracker.defer("failed", Thresholds { cycles: 4 }, inspect)
+    _ = tracker.defer("failed", Thresholds { cycles: 4 }, inspect())
     due = Thresholds { day: date("2027-02-01") }
-    _ = tracker.defer("extended", due, inspect, Grace { days: 9 }, is_urgent: true)
+    _ = tracker.defer("extended", due, inspect(), Grace { days: 9 }, is_urgent: true)
     tracker.extend("extended", Grace { days: 5 })
     expect json.encode(tracker.logbook) == saved
   })
@@ -35,9 +35,9 @@ test "a logbook is saved as JSON" {
 
 test "a restart forgets no firing, failure or extension" {
   runs.keeping(() => {
-    var tracker = Tracker.restore(json.decode<Logbook>(saved), id => {
+    var tracker = Tracker.restore(json.decode_saved<Logbook>(saved), id => {
       expect id == "extended"
-      deferred.open_work_order("Inspect")
+      inspect()
     })
 
     expect tracker.logbook.failed_steps() == ["failed"]
@@ -59,11 +59,7 @@ const saved_without_marks =
 test "a logbook that was saved without marks opens, and its steps are ordinary" {
   runs.keeping(() => {
     var tracker = Tracker.restore(json.decode_saved<Logbook>(saved_without_marks), id => {
-      if id == "inspect" {
-        deferred.open_work_order("Inspect")
-      } else {
-        deferred.ground_tail("Expired")
-      }
+      if id == "inspect" { inspect() } else { deferred.ground_tail("Expired") }
     })
 
     expect tracker.logbook.steps.map((_, step) => step.is_urgent) == [false, false]
@@ -74,7 +70,7 @@ test "a logbook that was saved without marks opens, and its steps are ordinary" 
 
 test "a store that reorders the steps changes the order of firing within each group" {
   runs.keeping(() => {
-    var tracker = Tracker.new("N101", totals_at(1000, 500, "2027-01-07"))
+    var tracker = Tracker.new("N101", start)
     for id in ["20", "3", "G"] {
       _ = tracker.defer(id, Thresholds { cycles: 501 }, action_for(id), is_urgent: id == "G")
     }
@@ -84,18 +80,21 @@ test "a store that reorders the steps changes the order of firing within each gr
   })
 }
 
-fn action_for(id: Str) -> FollowUp {
-  if id == "G" { deferred.ground_tail("Time-expired") } else { deferred.open_work_order("Inspect") }
-}
-
 data UnknownStep { id: Text }
 
 test "a waiting step can't be restored without its action" {
   runs.keeping(() => {
-    expect Tracker.restore(json.decode<Logbook>(saved), id => fail UnknownStep {
+    expect Tracker.restore(json.decode_saved<Logbook>(saved), id => fail UnknownStep {
       id,
     }) fails UnknownStep { id: "extended" }
   })
+}
+
+fn expect_rejected(edited: Str) {
+  expect json.decode_saved<Logbook>(edited) fails json.Error { .. }
+
+  // An importer that ignores README.md can't get around the logbook's claims either.
+  expect json.decode<Logbook>(edited) fails json.Error { .. }
 }
 
 test "a saved logbook that breaks a rule is rejected" {
@@ -112,7 +111,7 @@ test "a saved logbook that breaks a rule is rejected" {
   )
 
   expect saved.contains(good)
-  expect json.decode<Logbook>(saved.replace(good, bad)) fails json.Error { .. }
+  expect_rejected(saved.replace(good, bad))
 }
 
 test "a step can't have fired at totals that the aircraft hasn't reached" {
@@ -125,7 +124,7 @@ test "a step can't have fired at totals that the aircraft hasn't reached" {
   )
 
   expect saved.contains(totals)
-  expect json.decode<Logbook>(saved.replace(totals, behind)) fails json.Error { .. }
+  expect_rejected(saved.replace(totals, behind))
 }
 
 test "the largest totals, the first and last dates, and odd names read back" {
@@ -136,7 +135,7 @@ test "the largest totals, the first and last dates, and odd names read back" {
     var tracker = Tracker.new(name, Totals { hours, cycles: most - 1, day: date("0000-01-01") })
     due = Thresholds { cycles: most, day: date("9999-12-31") }
     _ = tracker.defer(name, due, _ => {}, Grace { hours, cycles: most, days: 1 << 56 })
-    again = json.decode<Logbook>(json.encode(tracker.logbook))
+    again = json.decode_saved<Logbook>(json.encode(tracker.logbook))
     expect again.tail == name and again.totals == tracker.logbook.totals
     expect again.steps == tracker.logbook.steps
   })
@@ -160,9 +159,7 @@ test "each of many steps runs its own action, with or without a restart" {
     }
 
     for cycles in 1..=10 {
-      if is_restarted {
-        tracker = Tracker.restore(json.decode<Logbook>(json.encode(tracker.logbook)), signed_action)
-      }
+      if is_restarted { _ = restart(edit tracker, signed_action) }
 
       var expected = List<Firing>()
       for at, id in ids {
@@ -214,7 +211,7 @@ test "a saved repeat that breaks a rule is rejected" {
   )
 
   expect saved_repeat.contains(good)
-  expect json.decode_saved<Logbook>(saved_repeat.replace(good, bad)) fails json.Error { .. }
+  expect_rejected(saved_repeat.replace(good, bad))
 }
 
 test "sign-offs that were saved before there were withdrawals can be withdrawn" {
@@ -230,13 +227,6 @@ test "sign-offs that were saved before there were withdrawals can be withdrawn" 
     _ = fresh.defer("A", Thresholds { cycles: 9 }, _ => {}, repeat: repeat)
     expect json.encode(tracker.logbook) == json.encode(fresh.logbook)
   })
-}
-
-fn failing_action(_id: Str) -> FollowUp {
-  crossing => {
-    deliver(crossing)
-    fail ActionFailed { reason: "no hangar" }
-  }
 }
 
 test "the mark outlasts an extension and a restart, and doesn't reorder the failed steps" {

@@ -4,30 +4,24 @@ import deferred { Flight, Grace, Grounding, Logbook, Thresholds, Totals, Tracker
 import json
 import runs
 import ../helpers { date, totals_at }
+import ./tracker_helpers { action_for, ground, inspect, restart, start }
 
 with deferred
-
-const start = totals_at(1000, 500, "2027-01-07")
-
-data Asked { id: Text }
 
 test "a fitting that's been replaced doesn't ground the tail" {
   runs.keeping(() => {
     var tracker = Tracker.new("N101", start)
-    (due, ground) = (Thresholds { cycles: 510 }, deferred.ground_tail("Time-expired"))
-    _ = tracker.defer("G", due, ground, Grace { cycles: 5 }, is_urgent: true)
+    due = Thresholds { cycles: 510 }
+    _ = tracker.defer("G", due, ground(), Grace { cycles: 5 }, is_urgent: true)
     _ = tracker.add_flight(Flight { hours: 12, cycles: 9, day: date("2027-01-10") })
 
     done_at = totals_at(1012, 509, "2027-01-10")
     expect tracker.sign_off("G", done_at) is none
     expect tracker.extend("G", Grace { cycles: 1 }) fails :signed_off
     expect tracker.sign_off("G", each(done_at, start)) fails :already_signed_off
-    expect tracker.defer("G", due, ground) fails :duplicate_id
+    expect tracker.defer("G", due, ground()) fails :duplicate_id
 
-    if each(false, true) {
-      saved = json.decode_saved<Logbook>(json.encode(tracker.logbook))
-      tracker = Tracker.restore(saved, id => fail Asked { id })
-    }
+    if each(false, true) { expect restart(edit tracker, action_for).is_empty() }
 
     expect tracker.add_flight(Flight { hours: 5, cycles: 5, day: done_at.day }).is_empty()
     expect Grounding.ground.calls.is_empty()
@@ -39,7 +33,7 @@ test "a fitting that's been replaced doesn't ground the tail" {
 test "a sign-off may be behind the tracker's totals, but not ahead of any" {
   runs.keeping(() => {
     var tracker = Tracker.new("N101", start)
-    _ = tracker.defer("A", Thresholds { cycles: 600 }, deferred.open_work_order("Inspect"))
+    _ = tracker.defer("A", Thresholds { cycles: 600 }, inspect())
     before = json.encode(tracker.logbook)
     for ahead in [
       totals_at(1000.1, 500, "2027-01-07"),

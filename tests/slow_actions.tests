@@ -5,7 +5,7 @@ import runs
 import sim
 import tasks
 import ./time_helpers { SlowSystem, fire_orders_then_grounding, flight, next_cycle }
-import ./tracker_helpers { Inbox, SilentInbox, grounding_in_doubt, order_in_doubt, start }
+import ./tracker_helpers { Inbox, SilentInbox, ground, grounding_in_doubt, order_in_doubt, start }
 
 with Inbox = SilentInbox {}
 with WorkOrders = SlowSystem { work_time: 100h }, Grounding = SlowSystem {}
@@ -31,7 +31,7 @@ test "an urgent grounding doesn't wait for work orders that hang" {
     var tracker = Tracker.new("N101", start)
     _ = tracker.defer("A", next_cycle, deferred.open_work_order("Inspect the spar"))
     _ = tracker.defer("B", next_cycle, deferred.open_work_order("Inspect the rib"))
-    _ = tracker.defer("G", next_cycle, deferred.ground_tail("Time-expired"), is_urgent: true)
+    _ = tracker.defer("G", next_cycle, ground(), is_urgent: true)
 
     began = Clock.monotonic()
     firings = tracker.add_flight(flight)
@@ -52,7 +52,7 @@ test "an urgent grounding doesn't wait for an importer's own action" {
   runs.keeping(() => {
     var tracker = Tracker.new("N101", start)
     _ = tracker.defer("own", next_cycle, _ => { _ = tasks.sleep(10h) })
-    _ = tracker.defer("G", next_cycle, deferred.ground_tail("Time-expired"), is_urgent: true)
+    _ = tracker.defer("G", next_cycle, ground(), is_urgent: true)
 
     began = Clock.monotonic()
     expect tracker.add_flight(flight).map(firing => firing.step) == ["G", "own"]

@@ -1,8 +1,7 @@
 // Calls that begin after a deadline, a cancel or a signal has stopped their task.
 
 import deferred {
-  Flight, FollowUp, Grounding, Intervals, Logbook, OutOfTime, Thresholds, Totals, Tracker,
-  WorkOrders,
+  Flight, Grounding, Intervals, Logbook, OutOfTime, Thresholds, Totals, Tracker, WorkOrders,
 }
 import json
 import runs
@@ -14,7 +13,7 @@ import ../helpers { date, totals_at }
 import ./time_helpers {
   Action, SlowSystem, Stop, flight, next_cycle, save, saved, too_late, until_stopped,
 }
-import ./tracker_helpers { Inbox, SilentInbox, received, start }
+import ./tracker_helpers { Inbox, SilentInbox, action_for, ground, received, start }
 
 with Inbox = SilentInbox {}, Signals = sockets.FakeSignals.new()
 with WorkOrders, Grounding = SlowSystem { work_time: 2s }
@@ -96,7 +95,7 @@ fn log_flights(edit fleet: List<Logbook>) {
   for edit logbook in fleet {
     if logbook.totals != start { continue }
     logbook = runs.keeping(() => {
-      var tracker = Tracker.restore(logbook, _ => Action.grounding.follow_up())
+      var tracker = Tracker.restore(logbook, _ => ground())
       _ = tracker.add_flight(flight) catch _ {}
       tracker.logbook
     })
@@ -108,7 +107,7 @@ test "a job that runs out of time partway through a fleet loses no grounding" {
   tails = List.filled_by(8, number => "N10{number}")
   var fleet = tails.map(tail => runs.keeping(() => {
     var tracker = Tracker.new(tail, start)
-    _ = tracker.defer("replace", next_cycle, Action.grounding.follow_up())
+    _ = tracker.defer("replace", next_cycle, ground())
     tracker.logbook
   }))
 
@@ -121,10 +120,6 @@ test "a job that runs out of time partway through a fleet loses no grounding" {
 // Takes this long and never waits, so the task doesn't hear of a signal that comes meanwhile.
 fn compute(time: Duration) { sim.block_core(time) }
 
-fn follow_up(id: Str) -> FollowUp {
-  if id == "G" { deferred.ground_tail("Time-expired") } else { deferred.open_work_order("Inspect") }
-}
-
 fn sent() -> List<Text> {
   Grounding.ground.calls.map(call => call.args.crossing.step)
     + WorkOrders.open.calls.map(call => call.args.crossing.step)
@@ -135,7 +130,7 @@ test "a stop during a long computation uses up no step in the flight that follow
   runs.keeping(() => {
     var tracker = Tracker.new("N101", start)
     for id in ["G", "V", "W"] {
-      _ = tracker.defer(id, next_cycle, follow_up(id), is_urgent: id == "G")
+      _ = tracker.defer(id, next_cycle, action_for(id), is_urgent: id == "G")
     }
 
     before = json.encode(tracker.logbook)
@@ -149,7 +144,7 @@ test "a stop during a long computation uses up no step in the flight that follow
       save(tracker.logbook, "logbook.json")
     })
 
-    tracker = Tracker.restore(saved(), follow_up)
+    tracker = Tracker.restore(saved(), action_for)
     expect tracker.logbook.totals == totals_at(1001, 500, "2027-01-08")
     expect tracker.add_flight(flight).map(firing => firing.outcome) == [:done, :done, :done]
     expect sent() == ["G", "V", "W"]
@@ -193,7 +188,7 @@ test "any number of calls that fire nothing are accepted once the stop has been 
   after_unheard_signal(tracker => {
     expect tasks.sleep(1h) is :canceled
     for number in 0..1100 {
-      _ = tracker.defer("{number}", next_cycle, follow_up("W"))
+      _ = tracker.defer("{number}", next_cycle, action_for("W"))
       make(edit tracker, :flight_by_cycles, fires: false)
       make(edit tracker, :advance_to, fires: false)
       make(edit tracker, :withdraw_sign_off, fires: false)

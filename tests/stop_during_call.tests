@@ -13,8 +13,8 @@ import ./time_helpers {
   until_stopped,
 }
 import ./tracker_helpers {
-  Inbox, SilentInbox, grounding_in_doubt, grounding_unsent, order_in_doubt, order_unsent, received,
-  start,
+  Inbox, SilentInbox, expect_failures_listed, ground, grounding_in_doubt, grounding_unsent, inspect,
+  order_in_doubt, order_unsent, received, start,
 }
 
 with Inbox = SilentInbox {}, Signals = sockets.FakeSignals.new()
@@ -31,8 +31,7 @@ fn fly_until(stop: Stop, time: Duration, actions: [Action]) -> List<Outcome> {
 
     firings = stop_after(stop, time, () => tracker.add_flight(flight))
     expect tracker.add_flight(flight).is_empty()
-    expect tracker.logbook.failed_steps()
-      == firings.filter(firing => firing.outcome != :done).map(firing => firing.step)
+    expect_failures_listed(tracker.logbook, firings)
     firings.map(firing => firing.outcome)
   })
 }
@@ -65,9 +64,9 @@ test "after the deadline, an ordinary grounding is sent and an urgent work order
   sim.set_max_delay(0ms)
   runs.keeping(() => {
     var tracker = Tracker.new("N101", start)
-    _ = tracker.defer("G", next_cycle, Action.grounding.follow_up())
+    _ = tracker.defer("G", next_cycle, ground())
     for id in ["U", "V", "W"] {
-      _ = tracker.defer(id, next_cycle, Action.work_order.follow_up(), is_urgent: true)
+      _ = tracker.defer(id, next_cycle, inspect(), is_urgent: true)
     }
 
     began = Clock.monotonic()
@@ -128,9 +127,7 @@ test "the logbook is saved after a stop, though a grounding hangs for its 5 more
   with Grounding = SlowSystem { hangs_on: ["H"] } {
     runs.keeping(() => {
       var tracker = Tracker.new("N101", start)
-      for id in ["G", "H"] {
-        _ = tracker.defer(id, next_cycle, deferred.ground_tail("Time-expired"), is_urgent: true)
-      }
+      for id in ["G", "H"] { _ = tracker.defer(id, next_cycle, ground(), is_urgent: true) }
 
       began = Clock.monotonic()
       Signals.after(1s, :term)

@@ -15,7 +15,7 @@ import sim
 import sockets
 import tasks
 import ../helpers { date }
-import ./tracker_helpers { deliver }
+import ./tracker_helpers { deliver, expect_failures_listed, ground, inspect }
 
 // A flight from `start`, and a threshold that it just reaches.
 pub const flight = Flight { hours: 1, cycles: 1, day: date("2027-01-08") }
@@ -88,8 +88,8 @@ pub type Action = work_order | grounding | own
 
 pub fn Action.follow_up(self) -> FollowUp {
   match self {
-    :work_order => deferred.open_work_order("Inspect")
-    :grounding => deferred.ground_tail("Time-expired")
+    :work_order => inspect()
+    :grounding => ground()
     :own => deliver_slowly
   }
 }
@@ -119,8 +119,7 @@ pub fn fire_orders_then_grounding(
       _ = tracker.defer("replace", due, deferred.ground_tail("The spar is time-expired"))
       began = Clock.monotonic()
       firings = tracker.advance_to(date("2027-02-01"))
-      expect tracker.logbook.failed_steps()
-        == firings.filter(firing => firing.outcome != :done).map(firing => firing.step)
+      expect_failures_listed(tracker.logbook, firings)
       (firings.map(firing => firing.outcome), Clock.monotonic() - began)
     })
   }

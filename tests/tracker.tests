@@ -1,7 +1,7 @@
 import deferred { ActionFailed, Crossing, Firing, Flight, Grace, Thresholds, Totals, Tracker }
 import runs
 import ../helpers { date, totals_at }
-import ./tracker_helpers { Inbox, SilentInbox, deliver, fly_to, received }
+import ./tracker_helpers { Inbox, SilentInbox, deliver, fly_to, inspect, received, start }
 
 with Inbox = SilentInbox {}
 
@@ -139,9 +139,9 @@ test "only a known step with a margin can be extended" {
 
 test "a late flight counts against an extension, each time that it's given" with deferred {
   runs.keeping(() => {
-    var tracker = Tracker.new("N101", totals_at(1000, 500, "2027-01-07"))
+    var tracker = Tracker.new("N101", start)
     margin = Grace { hours: 60 }
-    _ = tracker.defer("A", Thresholds { hours: 1600 }, deferred.open_work_order("Inspect"), margin)
+    _ = tracker.defer("A", Thresholds { hours: 1600 }, inspect(), margin)
     expect fly_to(edit tracker, totals_at(1595, 700, "2027-04-01")).is_empty()
     tracker.extend("A", margin)
 

@@ -1,6 +1,8 @@
 // Helpers for the tests that use a tracker as an importer would.
 
-import deferred { Crossing, Flight, FollowUp, Logbook, Outcome, Totals, Tracker }
+import deferred {
+  ActionFailed, Crossing, Firing, Flight, FollowUp, Logbook, Outcome, Totals, Tracker,
+}
 import json
 import ../helpers { totals_at }
 
@@ -30,6 +32,25 @@ pub SilentInbox is Inbox {
 
 pub fn deliver(crossing: Crossing) { Inbox.receive(crossing, Clock.monotonic()) }
 pub fn received() -> List<Text> { Inbox.receive.calls.map(call => call.args.crossing.step) }
+
+pub fn inspect() -> FollowUp { deferred.open_work_order("Inspect") }
+pub fn ground() -> FollowUp { deferred.ground_tail("Time-expired") }
+
+pub fn action_for(id: Str) -> FollowUp {
+  if id == "G" { ground() } else { inspect() }
+}
+
+pub fn failing_action(_id: Str) -> FollowUp {
+  crossing => {
+    deliver(crossing)
+    fail ActionFailed { reason: "no hangar" }
+  }
+}
+
+pub fn expect_failures_listed(logbook: Logbook, firings: [Firing]) {
+  expect logbook.failed_steps()
+    == firings.filter(firing => firing.outcome != :done).map(firing => firing.step)
+}
 
 // Flies to these totals, and returns the ids of the steps that fired.
 pub fn fly_to(edit tracker: Tracker, totals: Totals) -> List<Text> {

@@ -1,20 +1,15 @@
 // Withdraws sign-offs that were made by mistake.
 
 import deferred {
-  Firing, FollowUp, Grace, Grounding, Hours, Intervals, OutOfTime, Thresholds, Tracker, WorkOrders,
+  Firing, Grace, Grounding, Hours, Intervals, OutOfTime, Thresholds, Tracker, WorkOrders,
 }
 import json
 import runs
 import ../helpers { date, totals_at }
 import ./time_helpers { too_late }
-import ./tracker_helpers { fly_to, restart, restart_with_steps }
+import ./tracker_helpers { fly_to, ground, inspect, restart, restart_with_steps, start }
 
 with deferred
-
-const start = totals_at(1000, 500, "2027-01-07")
-
-fn inspect() -> FollowUp { deferred.open_work_order("Inspect") }
-fn ground() -> FollowUp { deferred.ground_tail("Time-expired") }
 
 fn orders() -> List<(Text, Text)> { WorkOrders.opened.map(order => (order.step, order.task)) }
 
