@@ -26,8 +26,6 @@
 - Paperwork that's several intervals late defers one next step, which fires once. The intervals that were missed get no steps of their own.
 - An interval that's too long ever to fit isn't refused when its step is deferred. Only a final sign-off of that step is then accepted.
 - An id that was given to `defer` is a first step's id, whatever it looks like, so the step after such an "A #2" is "A #2 #2".
-- A step that has fired or is signed off can't be extended. If it's both, the reason is "signed off". An extension that would move nothing is refused too.
-- The package doesn't limit or isolate an importer's own action. The actions after one that hangs or panics wait without limit, or never run.
 - The work-order and grounding ports have 30 seconds to answer. After that the action has failed, and its reason says that the request may still have gone through.
 - If the caller's own deadline passes during a call, or its task is canceled then, the work orders that are left are never sent, even urgent ones. The groundings that are left share 5 more seconds, and any whose turn comes after those is never sent either.
 - Hours or cycles that don't fit in 64 bits, and dates after the year 9999, are refused.

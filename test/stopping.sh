@@ -10,7 +10,7 @@ trap 'rm -rf "$folder"' EXIT
   echo 'import deferred { Crossing, Flight, Grounding, Logbook, Thresholds, Totals, Tracker }'
   echo 'import runs'
   echo 'import time { Date }'
-  sed -n '/^\*\*Stopping\./,/^```$/p' README.md | sed '1,/^```stet/d; $d'
+  sed -n '/^### Stopping$/,/^```$/p' README.md | sed '1,/^```stet/d; $d'
   cat <<'END'
 
 type Hangar {}
