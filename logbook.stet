@@ -150,7 +150,7 @@ internal fn Logbook.plan_sign_off(self, id: Str, sign_off: SignOff) -> Plan? fai
 }
 
 // Signs a step off. If that defers a next step, it returns its id.
-internal fn Logbook.sign_off(edit self, id: Str, sign_off: SignOff, plan: Plan?) -> Text? {
+internal fn Logbook.sign_off(edit self, id: Str, sign_off: SignOff, take plan: Plan?) -> Text? {
   proved require @plan_sign_off(id, sign_off) returns plan
   claim @is_signed_off_from(old self, id, sign_off, result)
   claim if result is some(next_id) { @steps[next_id].failure is none }
