@@ -173,16 +173,13 @@ fn Logbook.unused_id(self, first_id: Str) -> Text {
 
     id = numbered(first_id, number)
     if not @steps.has(id) { return id }
-    proof used_number_is_counted(@steps.keys(), id, first_id, number)
   }
 
-  id = numbered(first_id, highest)
-  proof used_number_is_counted(@steps.keys(), id, first_id, highest)
-  id
+  numbered(first_id, highest)
 }
 
 fn numbered(first_id: Str, number: Int) -> Text {
-  claim number_in(result, first_id) == number by { int_reads_back(number, 0) }
+  claim number_in(result, first_id) == number
 
   "{first_id} #{number}"
 }

@@ -1,4 +1,4 @@
-// The lemmas that the logbook's proofs need.
+// The lemmas and terms that only the logbook's own proofs need.
 
 part of logbook
 
@@ -8,16 +8,9 @@ spec fn number_in(id: Str, first_id: Str) -> Int {
   if id.size < digits_at { 0 } else { parsed_int(id.bytes[digits_at..]) else 0 }
 }
 
+// At most this many used numbers are still ahead of the search in `unused_id`.
 spec fn count_numbered_from(ids: [Text], first_id: Str, number: Int) -> Int {
   ids.count(id => number_in(id, first_id) >= number)
-}
-
-// A search that passes a used number has fewer ids ahead of it.
-proof fn used_number_is_counted(ids: [Text], id: Text, first_id: Str, number: Int) {
-  require number_in(id, first_id) == number
-  claim if ids.has(id) {
-    count_numbered_from(ids, first_id, number + 1) < count_numbered_from(ids, first_id, number)
-  }
 }
 
 // A withdrawn step becomes its inspection's last, in place of the step that leaves.
