@@ -17,6 +17,9 @@ import ./totals
 
 part tracker, running, ports, time_checks, tracker_specs
 
+// In every part, an action only starts where the claims count it.
+claim never uses call_action except [run_action]
+
 pub type Logbook = logbook.Logbook
 pub type DeferRefusal = logbook.DeferRefusal
 pub type Step = step.Step

@@ -85,5 +85,3 @@ fn run_action(id: Str, follow_up: FollowUp, edit logbook: Logbook) -> Firing {
 
 // A claim can't name the calls of a later function, so the claims name this one in its place.
 fn call_action(crossing: Crossing, follow_up: FollowUp) fails ActionFailed { follow_up(crossing) }
-
-claim never uses call_action except [run_action]
