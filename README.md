@@ -81,7 +81,7 @@ A `Tracker` is for one aircraft. It holds code, so it lives inside a call of `ru
 | `extend(id, grace)` | Moves a waiting step's thresholds later, once. |
 | `sign_off(id, done_at, is_final)` | Records that a step's work was done, and defers the next step if it repeats. |
 | `withdraw_sign_off(id, action)` | Takes a sign-off back, with any step that it deferred. |
-| `logbook` | Holds the totals and the steps, to read or to save as JSON. |
+| `logbook` | Holds the `totals` and the `steps`, to read or to save as JSON. A step has fields such as `thresholds`, `is_urgent` and `sign_off`. |
 | `Tracker.restore(logbook, follow_up_for)` | Carries on from a saved logbook. |
 
 ### Deferring a step
